@@ -2,3 +2,12 @@
 // their demands allow.
 
 pub module
+
+import ./format
+
+pub type Sharing = format.Sharing
+
+pub type Family = format.Family
+
+pub type Format = format.Format
+pub type Sampling = format.Sampling

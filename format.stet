@@ -1,0 +1,59 @@
+// The arrangements of brightness (Y) and color (U and V) samples. Every sample is one byte.
+
+must not panic
+
+// How many pixels share a color sample, in one direction.
+pub type Sharing = Int where 1 <= it <= 2
+
+// The cases go from the least color detail to the most.
+pub table Sampling | across: Sharing | down: Sharing {
+  yuv420           | 2               | 2
+  yuv422           | 2               | 1
+  yuv444           | 1               | 1
+}
+
+// planar has a plane each for Y, U and V. semi_planar has one for Y, and one in which U and V take
+// turns. packed has them all in one plane, with four bytes for each pair of pixels.
+pub type Family = planar | semi_planar | packed
+
+pub table Format | sampling: Sampling | family: Family {
+  i420           | :yuv420            | :planar
+  yv12           | :yuv420            | :planar
+  nv12           | :yuv420            | :semi_planar
+  nv21           | :yuv420            | :semi_planar
+  i422           | :yuv422            | :planar
+  nv16           | :yuv422            | :semi_planar
+  yuyv           | :yuv422            | :packed
+  uyvy           | :yuv422            | :packed
+  i444           | :yuv444            | :planar
+  nv24           | :yuv444            | :semi_planar
+}
+
+pub table Format.plane_count(self) -> Size {
+  :i420 or :yv12 or :i422 or :i444 => 3
+  :nv12 or :nv21 or :nv16 or :nv24 => 2
+  :yuyv or :uyvy                   => 1
+}
+
+type BlockSize = Int where 1 <= it <= 4
+
+// The smallest piece of a plane: `size` bytes, which describe `width` by `height` pixels.
+internal data Block { width: Sharing, height: Sharing, size: BlockSize }
+
+internal fn Format.block(self, plane: Size) -> Block {
+  require plane < @plane_count()
+
+  if @family is :packed { return Block { width: 2, height: 1, size: 4 } }
+  if plane == 0 { return Block { width: 1, height: 1, size: 1 } }
+  Block {
+    width: @sampling.across,
+    height: @sampling.down,
+    size: if @family is :semi_planar { 2 } else { 1 },
+  }
+}
+
+// Returns the bytes in a row that cover this many pixels. Part of a block takes a whole one.
+internal fn Block.bytes_for(self, pixels: u32) -> Size { Int(pixels).ceil_div(@width) * @size }
+
+// Returns the rows of a plane that cover this many rows of pixels.
+internal fn Block.rows_for(self, pixels: u32) -> Size { Int(pixels).ceil_div(@height) }
