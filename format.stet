@@ -2,6 +2,14 @@
 
 must not panic
 
+// The side of the largest frame that AV1 or VP9 can describe.
+const max_pixels = 65_536
+
+pub type Pixels = Int where 0 <= it <= max_pixels
+
+// The bytes that a number of pixels take in one row.
+pub type RowBytes = Int where 0 <= it <= 4 * max_pixels
+
 // How many pixels share a color sample, in one direction.
 pub type Sharing = Int where 1 <= it <= 2
 
@@ -53,7 +61,7 @@ internal fn Format.block(self, plane: Size) -> Block {
 }
 
 // Returns the bytes in a row that cover this many pixels. Part of a block takes a whole one.
-internal fn Block.bytes_for(self, pixels: u32) -> Size { Int(pixels).ceil_div(@width) * @size }
+internal fn Block.bytes_for(self, pixels: Pixels) -> RowBytes { pixels.ceil_div(@width) * @size }
 
 // Returns the rows of a plane that cover this many rows of pixels.
-internal fn Block.rows_for(self, pixels: u32) -> Size { Int(pixels).ceil_div(@height) }
+internal fn Block.rows_for(self, pixels: Pixels) -> Pixels { pixels.ceil_div(@height) }

@@ -1,8 +1,8 @@
 // Returns each plane's bytes in a row, and its number of rows.
-fn shapes(format: Format, width: u32, height: u32) -> List<(Int, Int)> {
+fn shapes(format: Format, width: Pixels, height: Pixels) -> List<(Int, Int)> {
   List.filled_by(format.plane_count(), plane => {
     block = format.block(plane)
-    (Int(block.bytes_for(width)), Int(block.rows_for(height)))
+    (block.bytes_for(width), block.rows_for(height))
   })
 }
 

@@ -4,10 +4,17 @@
 pub module
 
 import ./format
-
-pub type Sharing = format.Sharing
-
-pub type Family = format.Family
+import ./layout
 
 pub type Format = format.Format
+pub type Family = format.Family
 pub type Sampling = format.Sampling
+pub type Sharing = format.Sharing
+pub type Pixels = format.Pixels
+pub type RowBytes = format.RowBytes
+
+pub type Layout = layout.Layout
+pub type Plane = layout.Plane
+pub type Border = layout.Border
+pub type Side = layout.Side
+pub type Stride = layout.Stride

@@ -1,0 +1,127 @@
+// Says where each row of a picture lies in a buffer. A layout holds no pixels.
+
+import ./format { Block, Format, Pixels, RowBytes }
+
+must not panic
+
+// Video APIs keep a stride in a signed 32-bit number.
+internal const stride_limit = 0x7fff_ffff
+
+pub type Side = Pixels where it >= 1
+pub type Stride = Int where 1 <= it <= stride_limit
+
+// Room around a picture, in pixels.
+pub data Border { left: Pixels = 0, top: Pixels = 0, right: Pixels = 0, bottom: Pixels = 0 }
+
+pub fn Border.all(pixels: Pixels) -> Border {
+  Border { left: pixels, top: pixels, right: pixels, bottom: pixels }
+}
+
+// Where one plane lies. `rows`, `top` and `bottom` count rows, and the rest count bytes.
+pub type Plane {
+  pub readonly offset: Size,  // From the start of the buffer to the first byte of the picture.
+  pub readonly stride: Stride,
+  pub readonly row_size: RowBytes,  // Without the borders.
+  pub readonly rows: Pixels,
+  pub readonly left: RowBytes,
+  pub readonly top: Pixels,
+  pub readonly right: RowBytes,
+  pub readonly bottom: Pixels,
+}
+  // A row and its borders don't reach the next row's, or start before the buffer does.
+  claim @left + @row_size + @right <= @stride
+  claim @first_byte() >= 0
+
+Plane is Equal
+
+// The plane's first byte and the one after its last, counting its borders.
+pub spec fn Plane.first_byte(self) -> Int { @offset - @top * @stride - @left }
+
+pub spec fn Plane.end_byte(self) -> Int {
+  @offset + (@rows + @bottom - 1) * @stride + @row_size + @right
+}
+
+pub type Layout {
+  pub readonly format: Format,
+  pub readonly width: Side,
+  pub readonly height: Side,
+  pub readonly border: Border,
+  pub readonly planes: List<Plane>,
+  pub readonly size: Size,  // The bytes that a buffer needs.
+}
+  claim @planes.size == @format.plane_count()
+  claim every i, plane in @planes { has_shape(plane, @format.block(i), @width, @height, @border) }
+  // The planes are inside the buffer, and share no byte.
+  claim every plane in @planes { plane.end_byte() <= @size }
+  claim every i in 0..@planes.size {
+    every j in 0..i { @planes[j].end_byte() <= @planes[i].first_byte() }
+  }
+
+Layout is Equal
+
+spec fn has_shape(plane: Plane, block: Block, width: Side, height: Side, border: Border) -> Bool {
+  plane.row_size == block.bytes_for(width)
+    and plane.rows == block.rows_for(height)
+    and plane.left == block.bytes_for(border.left)
+    and plane.top == block.rows_for(border.top)
+    and plane.right == block.bytes_for(border.right)
+    and plane.bottom == block.rows_for(border.bottom)
+}
+
+// Returns the layout with no padding, which is how a raw video file holds a frame.
+pub fn Layout.tight(format: Format, width: Side, height: Side) -> Layout {
+  Layout.padded(format, width, height, Border {}, 1)
+}
+
+// Returns the least stride that's a multiple of the alignment and has room for a row and its
+// borders. The left border isn't rounded up by itself, since it can lie in the padding of the row
+// above.
+internal fn least_stride(block: Block, width: Side, border: Border, alignment: Stride) -> Int {
+  used = block.bytes_for(border.left) + block.bytes_for(width) + block.bytes_for(border.right)
+  used.round_up(alignment)
+}
+
+// Puts the planes one after another, each with its least stride. The first byte of the picture in
+// every row is at a multiple of the alignment.
+internal fn Layout.padded(
+  format: Format,
+  width: Side,
+  height: Side,
+  border: Border,
+  alignment: Stride,
+) -> Layout {
+  require every i in 0..format.plane_count() {
+    least_stride(format.block(i), width, border, alignment) <= stride_limit
+  }
+
+  claim result.format == format and result.width == width and result.height == height
+  claim result.border == border
+  claim every i, plane in result.planes {
+    plane.offset % alignment == 0
+      and plane.stride == least_stride(format.block(i), width, border, alignment)
+  }
+
+  var planes = List<Plane>(), size = 0
+  for i in 0..format.plane_count() {
+    block = format.block(i)
+    stride = least_stride(block, width, border, alignment)
+    left = block.bytes_for(border.left)
+    top = block.rows_for(border.top)
+    plane = Plane {
+      offset: (size + top * stride + left).round_up(alignment),
+      stride,
+      row_size: block.bytes_for(width),
+      rows: block.rows_for(height),
+      left,
+      top,
+      right: block.bytes_for(border.right),
+      bottom: block.rows_for(border.bottom),
+    }
+
+    // The last row gets a whole stride too, since drivers and vector code expect one.
+    size = plane.offset + (plane.rows + plane.bottom) * stride
+    planes.push(plane)
+  }
+
+  Layout { format, width, height, border, planes, size }
+}
