@@ -5,6 +5,7 @@ pub module
 
 import ./format
 import ./layout
+import ./stage
 
 pub type Format = format.Format
 pub type Family = format.Family
@@ -18,3 +19,5 @@ pub type Plane = layout.Plane
 pub type Border = layout.Border
 pub type Side = layout.Side
 pub type Stride = layout.Stride
+
+pub type Stage = stage.Stage

@@ -17,6 +17,18 @@ pub fn Border.all(pixels: Pixels) -> Border {
   Border { left: pixels, top: pixels, right: pixels, bottom: pixels }
 }
 
+// Returns the smallest border that both fit in.
+internal fn Border.union(self, other: Border) -> Border {
+  Border {
+    left: max(@left, other.left),
+    top: max(@top, other.top),
+    right: max(@right, other.right),
+    bottom: max(@bottom, other.bottom),
+  }
+}
+
+internal fn Border.fits_in(self, other: Border) -> Bool { @union(other) == other }
+
 // Where one plane lies. `rows`, `top` and `bottom` count rows, and the rest count bytes.
 pub type Plane {
   pub readonly offset: Size,  // From the start of the buffer to the first byte of the picture.
@@ -68,6 +80,10 @@ spec fn has_shape(plane: Plane, block: Block, width: Side, height: Side, border:
     and plane.bottom == block.rows_for(border.bottom)
 }
 
+pub spec fn Layout.holds(self, format: Format, width: Side, height: Side) -> Bool {
+  @format == format and @width == width and @height == height
+}
+
 // Returns the layout with no padding, which is how a raw video file holds a frame.
 pub fn Layout.tight(format: Format, width: Side, height: Side) -> Layout {
   Layout.padded(format, width, height, Border {}, 1)
@@ -94,8 +110,7 @@ internal fn Layout.padded(
     least_stride(format.block(i), width, border, alignment) <= stride_limit
   }
 
-  claim result.format == format and result.width == width and result.height == height
-  claim result.border == border
+  claim result.holds(format, width, height) and result.border == border
   claim every i, plane in result.planes {
     plane.offset % alignment == 0
       and plane.stride == least_stride(format.block(i), width, border, alignment)
