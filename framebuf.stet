@@ -5,6 +5,7 @@ pub module
 
 import ./format
 import ./layout
+import ./plan
 import ./stage
 
 pub type Format = format.Format
@@ -21,3 +22,6 @@ pub type Side = layout.Side
 pub type Stride = layout.Stride
 
 pub type Stage = stage.Stage
+pub type Plan = plan.Plan
+pub type Stretch = plan.Stretch
+pub type Unusable = plan.Unusable

@@ -5,7 +5,7 @@ must not panic
 type Positive = Int where 1 <= it < 1 << 31
 
 internal fn least_common_multiple(a: Positive, b: Positive) -> Int {
-  claim result >= 1
+  claim result >= 1 and result % a == 0 and result % b == 0
   claim every n: Size { (n % result == 0) == (n % a == 0 and n % b == 0) }
 
   common = a.gcd(b)
@@ -36,7 +36,7 @@ internal proof fn rounds_up_to_least(n: Size, step: Positive, multiple: Int) {
   if multiple / step < rounded / step { mul_monotonic(multiple / step + 1, rounded / step, step) }
 }
 
-proof fn divides_in_turn(a: Int, b: Int, c: Int) {
+internal proof fn divides_in_turn(a: Int, b: Int, c: Int) {
   require a >= 1, b >= 1, c >= 0, b % a == 0, c % b == 0
   claim c % a == 0
 

@@ -2,7 +2,7 @@
 
 import ./format { Format }
 import ./layout { Border, Layout, Side, Stride, least_stride, stride_limit }
-import ./multiples { least_common_multiple, rounds_up_to_least }
+import ./multiples { divides_in_turn, least_common_multiple, rounds_up_to_least }
 
 must not panic
 
@@ -70,6 +70,12 @@ internal fn Demands.joined_by(self, stage: Stage) -> Demands? {
     }
   }
 
+  claim if result is some(both) {
+    both.alignment % stage.row_alignment == 0 and every n: Stride {
+      if @alignment % n == 0 { both.alignment % n == 0 }
+    }
+  }
+
   alignment = least_common_multiple(@alignment, stage.row_alignment)
   prove every layout: Layout {
     if is_aligned(layout, @alignment) and is_aligned(layout, stage.row_alignment) {
@@ -77,6 +83,13 @@ internal fn Demands.joined_by(self, stage: Stage) -> Demands? {
     }
   } by {
     prove layout.planes[0].stride % alignment == 0
+  }
+
+  prove alignment % @alignment == 0 and alignment % stage.row_alignment == 0
+  prove every n: Stride {
+    if @alignment % n == 0 { alignment % n == 0 }
+  } by {
+    divides_in_turn(n, @alignment, alignment)
   }
 
   Demands {

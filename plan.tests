@@ -1,0 +1,141 @@
+import sim
+import ./layout { Border, stride_limit }
+
+fn outline(plan: Plan) -> List<(Int, Int, Format)> {
+  plan.stretches.map(stretch => (Int(stretch.start), Int(stretch.end), stretch.layout.format))
+}
+
+fn taking(accepts: [Format]) -> Stage { Stage { name: "stage", accepts } }
+
+const camera = Stage { name: "camera", accepts: [:yuyv, :nv12], row_alignment: 4 }
+
+const effects = Stage {
+  name: "effects",
+  accepts: [:i420, :nv12],
+  row_alignment: 32,
+  border: Border.all(16),
+}
+
+const display = Stage { name: "display", accepts: [:nv12], row_alignment: 256, max_stride: 2048 }
+
+test "stages that can agree share one buffer" {
+  plan = Plan([camera, effects, display], 1280, 720)
+  expect plan.copies() == 0 and outline(plan) == [(0, 3, :nv12)]
+  expect plan.stretches[0].buffer_alignment == 256
+  layout = plan.layout_for(2)
+  expect layout.planes.map(plane => (plane.offset, plane.stride))
+    == [(24_832, 1536), (1_167_872, 1536)]
+  expect layout.size == 1_733_120
+}
+
+test "a border that pushes the stride past another stage's largest costs a copy" {
+  plan = Plan([camera, effects, display], 2048, 1080)
+  expect plan.copies() == 1 and outline(plan) == [(0, 2, :nv12), (2, 3, :nv12)]
+  expect plan.layout_for(1).planes[0].stride == 2080 and plan.layout_for(2).planes[0].stride == 2048
+}
+
+test "a stage's favorite gives way to a format that saves a copy" {
+  expect outline(Plan([camera], 640, 480)) == [(0, 1, :yuyv)]
+  narrow = Stage { ..taking([:yuyv, :nv12]), max_stride: 1000 }
+  expect outline(Plan([camera, narrow], 640, 480)) == [(0, 2, :nv12)]
+}
+
+test "three stages need a copy even though each pair could share" {
+  stages = [taking([:i420, :nv12]), taking([:nv12, :nv21]), taking([:nv21, :i420])]
+  expect outline(Plan(stages, 64, 64)) == [(0, 2, :nv12), (2, 3, :nv21)]
+}
+
+test "a stage that can't take the picture is named" {
+  expect Plan([camera, effects, display], 2049, 1080) fails Unusable { index: 2, name: "display" }
+  expect Plan([camera, taking([]), display], 64, 64) fails Unusable { index: 1, .. }
+  expect "{Unusable { index: 2, name: "display" }}"
+    == "stage 2 (display) accepts no format whose rows fit in its largest stride"
+}
+
+test "an empty pipeline needs no buffer" {
+  plan = Plan([], 64, 64)
+  expect plan.stretches.is_empty() and plan.copies() == 0
+}
+
+test "huge alignments that conflict cost a copy, and don't overflow" {
+  a = Stage { ..display, row_alignment: stride_limit, max_stride: stride_limit }
+  expect Plan([a, a, Stage { ..a, row_alignment: stride_limit - 1 }], 65_536, 65_536).copies() == 1
+}
+
+// The model tries every stride for each plane, and every way of cutting the pipeline.
+
+// The bytes in each plane's row that cover this many pixels.
+fn model_row_sizes(format: Format, pixels: Int) -> List<Int> {
+  pairs = (pixels + 1) / 2
+  match format {
+    :i420 | :yv12 | :i422 => [pixels, pairs, pairs]
+    :nv12 | :nv21 | :nv16 => [pixels, 2 * pairs]
+    :yuyv | :uyvy => [4 * pairs]
+    :i444 => [pixels, pixels, pixels]
+    :nv24 => [pixels, 2 * pixels]
+  }
+}
+
+fn model_can_share(stages: [Stage], format: Format, width: Int) -> Bool {
+  if not stages.all(stage => stage.accepts.has(format)) { return false }
+  lefts = model_row_sizes(format, largest(stages.map(stage => Int(stage.border.left))))
+  rights = model_row_sizes(format, largest(stages.map(stage => Int(stage.border.right))))
+  for i, row_size in model_row_sizes(format, width) {
+    var is_possible = false
+    for stride in lefts[i] + row_size + rights[i]..=stages[0].max_stride {
+      if stages.all(stage => stride % stage.row_alignment == 0 and stride <= stage.max_stride) {
+        is_possible = true
+      }
+    }
+
+    if not is_possible { return false }
+  }
+
+  true
+}
+
+fn largest(numbers: [Int]) -> Int { numbers.max() else panic("a stretch has a stage") }
+
+fn model_fewest_stretches(stages: [Stage], formats: [Format], width: Int) -> Int? {
+  if stages.is_empty() { return 0 }
+  var counts = List<Int>()
+  for end in 1..=stages.size {
+    if formats.any(format => model_can_share(stages[..end], format, width))
+        and model_fewest_stretches(stages[end..], formats, width) is some(rest) {
+      counts.push(1 + rest)
+    }
+  }
+
+  counts.min()
+}
+
+// The numbers are small, so that every kind of demand often conflicts with the others.
+fn any_stage() -> Stage {
+  var accepts = Format.all.filter(_ => Sim.below(2) == 0)
+  if Sim.below(2) == 0 { accepts.reverse() }
+  Stage {
+    name: "stage",
+    accepts,
+    row_alignment: sim.one_of([1, 1, 2, 3, 4, 6, 8]),
+    border: Border {
+      left: Sim.below(4),
+      top: Sim.below(4),
+      right: Sim.below(4),
+      bottom: Sim.below(4),
+    },
+    max_stride: 16 + Sim.below(32),
+  }
+}
+
+test "it needs as few copies as a search of every division" (seed: u16) {
+  width = 1 + seed % 16
+  stages = List.filled_by(1 + Sim.below(6), _ => any_stage())
+  fewest = model_fewest_stretches(stages, Format.all, width) else {
+    expect Plan(stages, width, 5) fails Unusable { .. }
+    return
+  }
+
+  plan = Plan(stages, width, 5)
+  expect plan.copies() == fewest - 1
+  for i, stage in stages { expect stage.can_use(plan.layout_for(i)) }
+}
