@@ -38,6 +38,18 @@ pub fn Plan.new(stages: [Stage], width: Side, height: Side) -> Plan fails Unusab
       and every stretch in result.stretches { serves(stretch, stages, width, height) }
   }
 
+  // No way of giving each stage a layout needs fewer copies.
+  claim every rival: List<Layout> {
+    if succeeds and suits(rival, stages, width, height) {
+      result.copies() <= changes(rival, rival.size)
+    }
+  }
+
+  // It's refused only if there's no way at all.
+  claim if fails Unusable(stage) {
+    cannot_share(stages, stage.index, stage.index + 1, width, height)
+  }
+
   stretches = divide(stages, width, height)
   Plan { stage_count: stages.size, stretches }
 }
@@ -69,14 +81,46 @@ fn divide(stages: [Stage], width: Side, height: Side) -> List<Stretch> fails Unu
       and every stretch in result { serves(stretch, stages, width, height) }
   }
 
+  claim every rival: List<Layout> {
+    if succeeds and suits(rival, stages, width, height) {
+      result.size - 1 <= changes(rival, rival.size)
+    }
+  }
+
+  claim if fails Unusable(stage) {
+    cannot_share(stages, stage.index, stage.index + 1, width, height)
+  }
+
   var stretches = List<Stretch>(), start: Size = 0
   while start < stages.size {
     invariant start <= stages.size and cover(stretches, start)
     invariant every stretch in stretches { serves(stretch, stages, width, height) }
+    invariant every rival: List<Layout> {
+      if suits(rival, stages, width, height) {
+        if start < stages.size {
+          stretches.size <= changes(rival, start + 1)
+        } else {
+          stretches.size - 1 <= changes(rival, start)
+        }
+      }
+    }
+
     decreases stages.size - start
 
     stretch = longest_stretch(stages, start, width, height)
       else fail Unusable { index: start, name: stages[start].name }
+    prove every rival: List<Layout> {
+      if suits(rival, stages, width, height) {
+        if stretch.end < stages.size {
+          changes(rival, start + 1) < changes(rival, stretch.end + 1)
+        } else {
+          changes(rival, start + 1) <= changes(rival, stretch.end)
+        }
+      }
+    } by {
+      stays_the_same(rival, start, min(stretch.end + 1, stages.size))
+    }
+
     start = stretch.end
     stretches.push(stretch)
   }
@@ -92,8 +136,16 @@ fn longest_stretch(stages: [Stage], start: Size, width: Side, height: Side) -> S
     stretch.start == start and serves(stretch, stages, width, height)
   }
 
+  claim if end_of(result, start) < stages.size {
+    cannot_share(stages, start, end_of(result, start) + 1, width, height)
+  }
+
   var best: Stretch? = none
-  for format in stages[start].accepts {
+  for i, format in stages[start].accepts {
+    invariant every tried in stages[start].accepts[..i] {
+      reaches_no_further(tried, stages, start, end_of(best, start), width, height)
+    }
+
     invariant if best is some(stretch) {
       stretch.start == start and serves(stretch, stages, width, height)
     }
@@ -112,8 +164,11 @@ fn longest_in(format: Format, stages: [Stage], start: Size, width: Side, height:
     stretch.start == start and serves(stretch, stages, width, height)
   }
 
+  claim reaches_no_further(format, stages, start, end_of(result, start), width, height)
+
   var longest: Stretch? = none, demands = Demands {}
   for at in start..stages.size {
+    invariant end_of(longest, start) == at
     invariant if longest is some(stretch) {
       stretch.start == start and serves(stretch, stages, width, height)
     }
@@ -156,6 +211,57 @@ spec fn serves(stretch: Stretch, stages: [Stage], width: Side, height: Side) -> 
     }
 }
 
-spec fn can_share(layout: Layout, stages: [Stage], start: Size, end: Size) -> Bool {
-  end <= stages.size and every i in start..end { meets(layout, stages[i]) }
+spec fn can_share(layout: Layout, stages: [Stage], start: Int, end: Int) -> Bool {
+  0 <= start and end <= stages.size and every i in start..end { meets(layout, stages[i]) }
+}
+
+spec fn end_of(stretch: Stretch?, start: Size) -> Size { stretch?.end else start }
+
+// No layout for a picture of this size suits all of the stages in start..end.
+spec fn cannot_share(stages: [Stage], start: Int, end: Int, width: Side, height: Side) -> Bool {
+  0 <= start < end <= stages.size and every layout: Layout {
+    not (layout.width == width
+      and layout.height == height
+      and can_share(layout, stages, start, end))
+  }
+}
+
+spec fn reaches_no_further(
+  format: Format,
+  stages: [Stage],
+  start: Size,
+  end: Size,
+  width: Side,
+  height: Side,
+) -> Bool {
+  every layout: Layout {
+    not (layout.holds(format, width, height) and can_share(layout, stages, start, end + 1))
+  }
+}
+
+// There's a layout for each stage, which meets its demands.
+spec fn suits(layouts: [Layout], stages: [Stage], width: Side, height: Side) -> Bool {
+  layouts.size == stages.size and every i, layout in layouts {
+    layout.width == width and layout.height == height and meets(layout, stages[i])
+  }
+}
+
+// How often the layout changes from one stage to the next, among the first `count` stages.
+spec fn changes(layouts: [Layout], count: Int) -> Int {
+  claim result >= 0
+
+  if count < 2 or count > layouts.size { return 0 }
+  changes(layouts, count - 1) + if layouts[count - 1] == layouts[count - 2] { 0 } else { 1 }
+}
+
+proof fn stays_the_same(layouts: [Layout], start: Int, end: Int) {
+  require 0 <= start < end <= layouts.size
+  claim changes(layouts, start + 1) <= changes(layouts, end)
+  claim if changes(layouts, start + 1) == changes(layouts, end) {
+    every i in start..end { layouts[i] == layouts[start] }
+  }
+
+  decreases end
+
+  if end > start + 1 { stays_the_same(layouts, start, end - 1) }
 }
