@@ -20,6 +20,8 @@ pub table Sampling | across: Sharing | down: Sharing {
   yuv444           | 1               | 1
 }
 
+internal fn Sampling.is_at_least(self, other: Sampling) -> Bool { Int(self) >= Int(other) }
+
 // planar has a plane each for Y, U and V. semi_planar has one for Y, and one in which U and V take
 // turns. packed has them all in one plane, with four bytes for each pair of pixels.
 pub type Family = planar | semi_planar | packed

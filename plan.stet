@@ -3,7 +3,7 @@
 // Stages that can share a buffer still can when some of them leave. So nothing is lost by making
 // each stretch as long as possible, and one pass from the first stage finds the fewest.
 
-import ./format { Format }
+import ./format { Format, Sampling }
 import ./layout { Layout, Side, Stride }
 import ./stage { Demands, Stage, meets, satisfies }
 
@@ -32,6 +32,8 @@ Unusable is Shown {
   }
 }
 
+// Finds layouts that need the fewest copies. If several plans do, it takes one that keeps the color
+// detail of the first stage's favorite format, or as much of it as any of them can.
 pub fn Plan.new(stages: [Stage], width: Side, height: Side) -> Plan fails Unusable {
   claim if succeeds {
     result.stage_count == stages.size
@@ -51,10 +53,28 @@ pub fn Plan.new(stages: [Stage], width: Side, height: Side) -> Plan fails Unusab
   }
 
   stretches = divide(stages, width, height)
+  for detail in reverse [Sampling.yuv422, :yuv444] {
+    if not favors(stages, detail) { continue }
+
+    // This fails if some stage can't keep that much detail, and then we try for less.
+    finer = divide(stages.map(stage => stage.keeping(detail)), width, height) catch _ { continue }
+    if finer.size == stretches.size { return Plan { stage_count: stages.size, stretches: finer } }
+  }
+
   Plan { stage_count: stages.size, stretches }
 }
 
 pub fn Plan.copies(self) -> Size { max(@stretches.size - 1, 0) }
+
+// Whether any copy goes to a format with fewer color samples.
+pub fn Plan.loses_color(self) -> Bool {
+  for i in 1..@stretches.size {
+    before = @stretches[i - 1].layout.format.sampling
+    if not @stretches[i].layout.format.sampling.is_at_least(before) { return true }
+  }
+
+  false
+}
 
 // Returns the layout that a stage receives.
 pub fn Plan.layout_for(self, stage: Size) -> read Layout {
@@ -73,6 +93,12 @@ pub fn Plan.layout_for(self, stage: Size) -> read Layout {
   }
 
   @stretches[at].layout
+}
+
+// Whether the first stage's favorite format has at least this much color detail.
+fn favors(stages: [Stage], detail: Sampling) -> Bool {
+  first = stages.first() else return false
+  first.accepts.first() is some(format) and format.sampling.is_at_least(detail)
 }
 
 fn divide(stages: [Stage], width: Side, height: Side) -> List<Stretch> fails Unusable {

@@ -62,6 +62,23 @@ test "huge alignments that conflict cost a copy, and don't overflow" {
   expect Plan([a, a, Stage { ..a, row_alignment: stride_limit - 1 }], 65_536, 65_536).copies() == 1
 }
 
+test "a cut moves earlier if that keeps color detail at no cost" {
+  stages = [taking([:yuyv]), taking([:i420, :i422]), taking([:i420, :nv16]), taking([:nv16])]
+  plan = Plan(stages, 64, 64)
+  expect outline(plan) == [(0, 1, :yuyv), (1, 2, :i422), (2, 4, :nv16)]
+  expect not plan.loses_color()
+}
+
+test "color detail isn't worth an extra copy, but its loss is reported" {
+  plan = Plan([taking([:yuyv]), taking([:i420, :i422]), taking([:i420, :nv16])], 64, 64)
+  expect outline(plan) == [(0, 1, :yuyv), (1, 3, :i420)]
+  expect plan.loses_color()
+}
+
+test "it doesn't choose more color detail than the first stage's favorite has" {
+  expect outline(Plan([taking([:nv12, :i444]), taking([:i444, :nv12])], 64, 64)) == [(0, 2, :nv12)]
+}
+
 // The model tries every stride for each plane, and every way of cutting the pipeline.
 
 // The bytes in each plane's row that cover this many pixels.
@@ -109,6 +126,8 @@ fn model_fewest_stretches(stages: [Stage], formats: [Format], width: Int) -> Int
   counts.min()
 }
 
+fn pixels_per_color(sampling: Sampling) -> Int { sampling.across * sampling.down }
+
 // The numbers are small, so that every kind of demand often conflicts with the others.
 fn any_stage() -> Stage {
   var accepts = Format.all.filter(_ => Sim.below(2) == 0)
@@ -138,4 +157,14 @@ test "it needs as few copies as a search of every division" (seed: u16) {
   plan = Plan(stages, width, 5)
   expect plan.copies() == fewest - 1
   for i, stage in stages { expect stage.can_use(plan.layout_for(i)) }
+
+  // It keeps any color detail that the first stage favors, and that costs no copy.
+  for detail in Sampling.all {
+    formats =
+      Format.all.filter(format => pixels_per_color(format.sampling) <= pixels_per_color(detail))
+    if formats.has(stages[0].accepts[0])
+        and model_fewest_stretches(stages, formats, width) == fewest {
+      expect plan.stretches.all(stretch => formats.has(stretch.layout.format))
+    }
+  }
 }

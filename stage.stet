@@ -1,6 +1,6 @@
 // What a stage demands of a buffer, and how the demands of several stages combine.
 
-import ./format { Format }
+import ./format { Format, Sampling }
 import ./layout { Border, Layout, Side, Stride, least_stride, stride_limit }
 import ./multiples { divides_in_turn, least_common_multiple, rounds_up_to_least }
 
@@ -27,6 +27,16 @@ pub fn Stage.can_use(self, layout: Layout) -> Bool {
       and plane.stride % @row_alignment == 0
       and plane.stride <= @max_stride
   })
+}
+
+// Returns the stage without its formats that have less color detail than this.
+internal fn Stage.keeping(self, detail: Sampling) -> Stage {
+  claim result.row_alignment == @row_alignment
+  claim every layout: Layout {
+    if meets(layout, result) { meets(layout, self) }
+  }
+
+  Stage { ..self, accepts: @accepts.filter(format => format.sampling.is_at_least(detail)) }
 }
 
 // What the claims mean by meeting a stage's demands.
