@@ -7,6 +7,7 @@ import ./format
 import ./layout
 import ./plan
 import ./stage
+import ./view
 
 pub type Format = format.Format
 pub type Family = format.Family
@@ -25,3 +26,21 @@ pub type Stage = stage.Stage
 pub type Plan = plan.Plan
 pub type Stretch = plan.Stretch
 pub type Unusable = plan.Unusable
+
+pub type PlaneView = view.PlaneView
+pub type ShortBuffer = view.ShortBuffer
+
+// Returns one of the picture's rows, without its borders. To change it in place, pass the buffer
+// with `edit`, as in `row(edit buffer, layout.planes[0], y).fill(16)`.
+pub fn row(buffer: [u8], plane: Plane, y: Int) -> edit [u8] {
+  require 0 <= y < plane.rows
+
+  start = plane.row_start(y)
+  buffer[start..start + plane.row_size]
+}
+
+// Like `row`, with its left and right borders. The top border's rows have negative numbers.
+pub fn bordered_row(buffer: [u8], plane: Plane, y: Int) -> edit [u8] {
+  start = plane.row_start(y)
+  buffer[start - plane.left..start + plane.row_size + plane.right]
+}

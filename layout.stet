@@ -53,6 +53,15 @@ pub spec fn Plane.end_byte(self) -> Int {
   @offset + (@rows + @bottom - 1) * @stride + @row_size + @right
 }
 
+// Returns where a row of the picture starts, or where it would if it's one of the border's.
+pub fn Plane.row_start(self, y: Int) -> Int {
+  require -@top <= y < @rows + @bottom
+
+  claim @first_byte() <= result - @left and result + @row_size + @right <= @end_byte()
+
+  @offset + y * @stride
+}
+
 pub type Layout {
   pub readonly format: Format,
   pub readonly width: Side,
@@ -88,6 +97,9 @@ pub spec fn Layout.holds(self, format: Format, width: Side, height: Side) -> Boo
 pub fn Layout.tight(format: Format, width: Side, height: Side) -> Layout {
   Layout.padded(format, width, height, Border {}, 1)
 }
+
+// Allocates a buffer of zeros. A buffer from anywhere else will do too, if it has `size` bytes.
+pub fn Layout.new_buffer(self) -> List<u8> { List.filled(@size, u8(0)) }
 
 // Returns the least stride that's a multiple of the alignment and has room for a row and its
 // borders. The left border isn't rounded up by itself, since it can lie in the padding of the row

@@ -1,0 +1,49 @@
+// Gives access to a plane's rows, in a buffer that the caller owns.
+
+import ./layout { Layout, Plane }
+
+must not panic
+
+pub data ShortBuffer { needed: Size, size: Size }
+
+ShortBuffer is Shown {
+  fn text(self) -> Text {
+    "the layout needs {@needed} bytes, but the buffer has only {@size}"
+  }
+}
+
+internal fn check_size(buffer: [u8], layout: Layout) fails ShortBuffer {
+  claim fails == (buffer.size < layout.size)
+
+  if buffer.size < layout.size { fail ShortBuffer { needed: layout.size, size: buffer.size } }
+}
+
+// Reads one plane where it lies, with no copy.
+pub type PlaneView { pub readonly plane: Plane, buffer: [u8] }
+  claim @plane.end_byte() <= @buffer.size
+
+pub fn PlaneView.new(buffer: [u8], layout: Layout, plane: Size) -> PlaneView fails ShortBuffer {
+  require plane < layout.planes.size
+  from buffer
+
+  claim fails == (buffer.size < layout.size)
+
+  check_size(buffer, layout)
+  PlaneView { plane: layout.planes[plane], buffer }
+}
+
+// Returns one of the picture's rows, without its borders.
+pub fn PlaneView.row(self, y: Int) -> [u8] {
+  require 0 <= y < @plane.rows
+
+  start = @plane.row_start(y)
+  @buffer[start..start + @plane.row_size]
+}
+
+// Returns a row with its left and right borders. The top border's rows have negative numbers.
+pub fn PlaneView.bordered_row(self, y: Int) -> [u8] {
+  require -@plane.top <= y < @plane.rows + @plane.bottom
+
+  start = @plane.row_start(y)
+  @buffer[start - @plane.left..start + @plane.row_size + @plane.right]
+}
