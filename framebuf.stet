@@ -21,6 +21,8 @@ pub type Plane = layout.Plane
 pub type Border = layout.Border
 pub type Side = layout.Side
 pub type Stride = layout.Stride
+pub type Rect = layout.Rect
+pub type CropError = layout.CropError
 
 pub type Stage = stage.Stage
 pub type Plan = plan.Plan

@@ -1,6 +1,8 @@
 // Says where each row of a picture lies in a buffer. A layout holds no pixels.
 
-import ./format { Block, Format, Pixels, RowBytes }
+part crop
+
+import ./format { Block, Format, Pixels, RowBytes, Sharing }
 
 must not panic
 

@@ -46,3 +46,63 @@ test "no byte belongs to two rows" (format: Format, width: Small, height: Small,
 
   expect owners.all(count => count <= 1)
 }
+
+test "a crop describes part of the same buffer" {
+  layout = Layout.padded(:i420, 100, 10, Border.all(4), 16)
+  crop = layout.crop(Rect { x: 10, y: 4, width: 20, height: 6 })
+  expect places(crop)
+    == [(464 + 4 * 112 + 10, 112), (2176 + 2 * 64 + 5, 64), (2768 + 2 * 64 + 5, 64)]
+  expect crop.planes.map(plane => (plane.row_size, plane.rows)) == [(20, 6), (10, 3), (10, 3)]
+  expect crop.size == layout.size and crop.border == Border {}
+}
+
+fn crop_problem(format: Format, x: Int, y: Int, width: Int, height: Int) -> CropError? {
+  _ = Layout.tight(format, 7, 5).crop(Rect { x, y, width, height }) catch e { return e }
+  none
+}
+
+test crop_problem {
+  :i420, 2, 2, 2, 2                             => none
+  :i420, 1, 2, 2, 2                             => :splits_color
+  :i420, 2, 1, 2, 2                             => :splits_color
+  :i420, 2, 2, 3, 2                             => :splits_color
+  :i420, 2, 2, 2, 1                             => :splits_color
+  :i420, 2, 2, 5, 3                             => none
+  :i420, 1, 2, 6, 3                             => :splits_color
+  :yuyv, 2, 1, 2, 1                             => none
+  :yuyv, 1, 1, 2, 1                             => :splits_color
+  :nv24, 1, 1, 1, 1                             => none
+  :i444, 0, 0, 0, 1                             => :empty
+  :i444, 3, 3, 1, -1                            => :empty
+  :i444, -1, 0, 2, 2                            => :outside_picture
+  :i444, 0, 0, 8, 5                             => :outside_picture
+  :i444, 0, 1, 7, 5                             => :outside_picture
+  :i444, Int.max_value(), 0, Int.max_value(), 1 => :outside_picture
+}
+
+test "a crop is refused just when a pixel in it shares its color with one outside" {
+  format = each(Format.all)
+  for (x, width) in runs(7) {
+    for (y, height) in runs(5) {
+      var inside = Set<(Int, Int)>(), outside = Set<(Int, Int)>()
+      for pixel in 0..7 * 5 {
+        (column, row) = (pixel % 7, pixel / 7)
+        edit side = if x <= column < x + width and y <= row < y + height { inside } else { outside }
+        side.add((column / format.sampling.across, row / format.sampling.down))
+      }
+
+      expected: CropError? = if inside.has_any(outside) { :splits_color } else { none }
+      expect crop_problem(format, x, y, width, height) == expected
+    }
+  }
+}
+
+// Returns the start and size of every run of pixels along a side.
+fn runs(side: Int) -> List<(Int, Int)> {
+  var found = List<(Int, Int)>()
+  for start in 0..side {
+    for size in 1..=side - start { found.push((start, size)) }
+  }
+
+  found
+}

@@ -4,7 +4,7 @@
 // each stretch as long as possible, and one pass from the first stage finds the fewest.
 
 import ./format { Format, Sampling }
-import ./layout { Layout, Side, Stride }
+import ./layout { CropError, Layout, Rect, Side, Stride, allows_crop }
 import ./stage { Demands, Stage, meets, satisfies }
 
 must not panic
@@ -93,6 +93,13 @@ pub fn Plan.layout_for(self, stage: Size) -> read Layout {
   }
 
   @stretches[at].layout
+}
+
+// Checks that a crop could be made at every stage.
+pub fn Plan.check_crop(self, rect: Rect) fails CropError {
+  claim succeeds == every stretch in @stretches { allows_crop(stretch.layout, rect) }
+
+  for stretch in @stretches { stretch.layout.check_crop(rect) }
 }
 
 // Whether the first stage's favorite format has at least this much color detail.

@@ -79,6 +79,12 @@ test "it doesn't choose more color detail than the first stage's favorite has" {
   expect outline(Plan([taking([:nv12, :i444]), taking([:i444, :nv12])], 64, 64)) == [(0, 2, :nv12)]
 }
 
+test "a crop for the whole pipeline has to suit every stretch" {
+  plan = Plan([taking([:yuyv]), taking([:nv12]), taking([:i444])], 64, 64)
+  expect plan.check_crop(Rect { x: 2, y: 2, width: 8, height: 8 }) succeeds
+  expect plan.check_crop(Rect { x: 2, y: 1, width: 8, height: 8 }) fails :splits_color
+}
+
 // The model tries every stride for each plane, and every way of cutting the pipeline.
 
 // The bytes in each plane's row that cover this many pixels.

@@ -1,0 +1,100 @@
+// Crops a picture where it lies, by describing part of the same buffer.
+
+part of layout
+
+// A rectangle of pixels. Any numbers may be given, since a crop is checked.
+pub data Rect { x: Int, y: Int, width: Int, height: Int }
+
+pub type CropError = empty | outside_picture | splits_color
+
+CropError is Shown {
+  fn text(self) -> Text {
+    match self {
+      :empty => "the crop has no pixels"
+      :outside_picture => "the crop reaches outside the picture"
+      :splits_color => "the crop would split a color sample that neighboring pixels share"
+    }
+  }
+}
+
+pub fn Layout.check_crop(self, rect: Rect) fails CropError {
+  claim succeeds == allows_crop(self, rect)
+
+  if rect.width < 1 or rect.height < 1 { fail :empty }
+  if rect.x < 0 or rect.x > @width - rect.width or rect.y < 0 or rect.y > @height - rect.height {
+    fail :outside_picture
+  }
+
+  if not is_whole(rect.x, rect.width, @width, @format.sampling.across)
+      or not is_whole(rect.y, rect.height, @height, @format.sampling.down) {
+    fail :splits_color
+  }
+}
+
+// Whether a run of pixels has all of those that share its color samples. The last sample of an odd
+// side has only one pixel, so a run may always end where the picture does.
+fn is_whole(start: Pixels, size: Pixels, side: Side, sharing: Sharing) -> Bool {
+  start % sharing == 0 and (size % sharing == 0 or start + size == side)
+}
+
+// Returns the layout of part of the picture, in the same buffer. It has no borders, since what's
+// around it is the rest of the picture, and its rows may no longer be aligned.
+pub fn Layout.crop(self, rect: Rect) -> Layout fails CropError {
+  claim succeeds == allows_crop(self, rect)
+  claim if succeeds {
+    result.format == @format and result.width == rect.width and result.height == rect.height
+  }
+
+  @check_crop(rect)
+  var planes = List<Plane>()
+  for i, plane in @planes {
+    invariant planes.size == i
+    invariant every j, inner in planes {
+      is_within(inner, @planes[j])
+        and has_shape(inner, @format.block(j), rect.width, rect.height, Border {})
+    }
+
+    planes.push(plane.crop(@format.block(i), rect.x, rect.y, rect.width, rect.height))
+  }
+
+  Layout { ..self, width: rect.width, height: rect.height, border: Border {}, planes }
+}
+
+fn Plane.crop(self, block: Block, x: Pixels, y: Pixels, width: Side, height: Side) -> Plane {
+  require block.bytes_for(x) + block.bytes_for(width) <= @row_size
+  require block.rows_for(y) + block.rows_for(height) <= @rows
+  proved require @end_byte() <= 1 << 56
+
+  claim is_within(result, self) and has_shape(result, block, width, height, Border {})
+
+  Plane {
+    offset: @row_start(block.rows_for(y)) + block.bytes_for(x),
+    stride: @stride,
+    row_size: block.bytes_for(width),
+    rows: block.rows_for(height),
+    left: 0,
+    top: 0,
+    right: 0,
+    bottom: 0,
+  }
+}
+
+spec fn is_within(inner: Plane, outer: Plane) -> Bool {
+  outer.first_byte() <= inner.first_byte() and inner.end_byte() <= outer.end_byte()
+}
+
+// The rectangle is inside the picture, and none of its edges runs between two pixels that share a
+// color sample.
+pub spec fn allows_crop(layout: Layout, rect: Rect) -> Bool {
+  sampling = layout.format.sampling
+  0 <= rect.x < rect.x + rect.width <= layout.width
+    and 0 <= rect.y < rect.y + rect.height <= layout.height
+    and not shares_with_previous(rect.x, layout.width, sampling.across)
+    and not shares_with_previous(rect.x + rect.width, layout.width, sampling.across)
+    and not shares_with_previous(rect.y, layout.height, sampling.down)
+    and not shares_with_previous(rect.y + rect.height, layout.height, sampling.down)
+}
+
+spec fn shares_with_previous(pixel: Int, side: Side, sharing: Sharing) -> Bool {
+  0 < pixel < side and (pixel - 1) / sharing == pixel / sharing
+}
