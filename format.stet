@@ -67,3 +67,32 @@ internal fn Block.bytes_for(self, pixels: Pixels) -> RowBytes { pixels.ceil_div(
 
 // Returns the rows of a plane that cover this many rows of pixels.
 internal fn Block.rows_for(self, pixels: Pixels) -> Pixels { pixels.ceil_div(@height) }
+
+pub type Component = y | u | v
+
+// Where a component's samples lie in each row of its plane: at byte `first`, and then at every
+// `step` bytes.
+internal data Channel { plane: Size, first: Size, step: BlockSize }
+
+internal table Format.channel(self, component: Component) -> Channel {
+  :yuyv                   | :y => Channel { plane: 0, first: 0, step: 2 }
+  :yuyv                   | :u => Channel { plane: 0, first: 1, step: 4 }
+  :yuyv                   | :v => Channel { plane: 0, first: 3, step: 4 }
+  :uyvy                   | :y => Channel { plane: 0, first: 1, step: 2 }
+  :uyvy                   | :u => Channel { plane: 0, first: 0, step: 4 }
+  :uyvy                   | :v => Channel { plane: 0, first: 2, step: 4 }
+  _                       | :y => Channel { plane: 0, first: 0, step: 1 }
+  :i420 or :i422 or :i444 | :u => Channel { plane: 1, first: 0, step: 1 }
+  :i420 or :i422 or :i444 | :v => Channel { plane: 2, first: 0, step: 1 }
+  :yv12                   | :u => Channel { plane: 2, first: 0, step: 1 }
+  :yv12                   | :v => Channel { plane: 1, first: 0, step: 1 }
+  :nv12 or :nv16 or :nv24 | :u => Channel { plane: 1, first: 0, step: 2 }
+  :nv12 or :nv16 or :nv24 | :v => Channel { plane: 1, first: 1, step: 2 }
+  :nv21                   | :u => Channel { plane: 1, first: 1, step: 2 }
+  :nv21                   | :v => Channel { plane: 1, first: 0, step: 2 }
+}
+
+// Every pixel has a Y sample of its own, whatever the format.
+internal fn Format.sampling_of(self, component: Component) -> Sampling {
+  if component is :y { :yuv444 } else { @sampling }
+}

@@ -10,6 +10,7 @@ import ./stage
 import ./view
 
 pub type Format = format.Format
+pub type Component = format.Component
 pub type Family = format.Family
 pub type Sampling = format.Sampling
 pub type Sharing = format.Sharing

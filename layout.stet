@@ -2,7 +2,7 @@
 
 part crop
 
-import ./format { Block, Format, Pixels, RowBytes, Sharing }
+import ./format { Block, Component, Format, Pixels, RowBytes, Sharing }
 
 must not panic
 
@@ -98,6 +98,20 @@ pub spec fn Layout.holds(self, format: Format, width: Side, height: Side) -> Boo
 // Returns the layout with no padding, which is how a raw video file holds a frame.
 pub fn Layout.tight(format: Format, width: Side, height: Side) -> Layout {
   Layout.padded(format, width, height, Border {}, 1)
+}
+
+// Returns where in the buffer to find one component of a pixel, in any format. Pixels that share a
+// color sample get the same answer for it. To handle a whole picture, rows are much faster.
+pub fn Layout.sample_offset(self, component: Component, x: Int, y: Int) -> Size {
+  require 0 <= x < @width, 0 <= y < @height
+
+  claim result < @size
+
+  channel = @format.channel(component)
+  sampling = @format.sampling_of(component)
+  @planes[channel.plane].row_start(y / sampling.down)
+    + channel.first
+    + x / sampling.across * channel.step
 }
 
 // Allocates a buffer of zeros. A buffer from anywhere else will do too, if it has `size` bytes.

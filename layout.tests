@@ -106,3 +106,45 @@ fn runs(side: Int) -> List<(Int, Int)> {
 
   found
 }
+
+// Writes each byte of a 4 by 2 picture as the component that it holds.
+fn lettered(format: Format) -> Text {
+  layout = Layout.tight(format, 4, 2)
+  var letters = List.filled(layout.size, u8('?'))
+  for component in Component.all {
+    for pixel in 0..8 {
+      letters[layout.sample_offset(component, pixel % 4, pixel / 4)] = component.name[0]
+    }
+  }
+
+  letters.utf8_lossy()
+}
+
+test lettered {
+  :i420 => "yyyyyyyyuuvv"
+  :yv12 => "yyyyyyyyvvuu"
+  :nv12 => "yyyyyyyyuvuv"
+  :nv21 => "yyyyyyyyvuvu"
+  :i422 => "yyyyyyyyuuuuvvvv"
+  :nv16 => "yyyyyyyyuvuvuvuv"
+  :yuyv => "yuyvyuyvyuyvyuyv"
+  :uyvy => "uyvyuyvyuyvyuyvy"
+  :i444 => "yyyyyyyyuuuuuuuuvvvvvvvv"
+  :nv24 => "yyyyyyyyuvuvuvuvuvuvuvuv"
+}
+
+test "each pixel of a crop has the samples that it had in the picture" {
+  layout = Layout.padded(each(Format.all), 7, 5, Border.all(3), 8)
+  for (x, width) in runs(7) {
+    for (y, height) in runs(5) {
+      crop = layout.crop(Rect { x, y, width, height }) catch :splits_color { continue }
+      for component in Component.all {
+        for pixel in 0..width * height {
+          (column, row) = (pixel % width, pixel / width)
+          expect crop.sample_offset(component, column, row)
+            == layout.sample_offset(component, x + column, y + row)
+        }
+      }
+    }
+  }
+}
