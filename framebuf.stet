@@ -3,6 +3,7 @@
 
 pub module
 
+import ./copying
 import ./format
 import ./layout
 import ./plan
@@ -32,6 +33,7 @@ pub type Unusable = plan.Unusable
 
 pub type PlaneView = view.PlaneView
 pub type ShortBuffer = view.ShortBuffer
+pub type SizeMismatch = copying.SizeMismatch
 
 // Returns one of the picture's rows, without its borders. To change it in place, pass the buffer
 // with `edit`, as in `row(edit buffer, layout.planes[0], y).fill(16)`.
@@ -46,4 +48,12 @@ pub fn row(buffer: [u8], plane: Plane, y: Int) -> edit [u8] {
 pub fn bordered_row(buffer: [u8], plane: Plane, y: Int) -> edit [u8] {
   start = plane.row_start(y)
   buffer[start - plane.left..start + plane.row_size + plane.right]
+}
+
+// Copies a picture into another layout, as between two stretches. Brightness is copied exactly.
+// Color is repeated if the target has more samples of it, and averaged if it has fewer. The
+// target's borders and padding are left as they were.
+pub fn repack(source: [u8], source_layout: Layout, edit target: [u8], target_layout: Layout)
+    fails SizeMismatch | ShortBuffer {
+  copying.repack(source, source_layout, edit target, target_layout)
 }
