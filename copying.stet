@@ -1,8 +1,9 @@
 // Copies a picture from one layout to another.
 
-import ./format { Component }
+import ./format { Channel, Component, Format, Sampling }
 import ./layout { Layout, Side }
-import ./view { ShortBuffer, check_size }
+import ./rows
+import ./view { ShortBuffer, check_size, row }
 
 // A copy doesn't scale, so both layouts have to be for pictures of one size.
 pub data SizeMismatch { source: (Side, Side), target: (Side, Side) }
@@ -30,34 +31,137 @@ internal fn repack(source: [u8], source_layout: Layout, edit target: [u8], targe
 
   check_size(source, source_layout)
   check_size(target, target_layout)
-  convert(source, source_layout, edit target, target_layout)
+  convert(Picture { buffer: source, layout: source_layout }, edit target, target_layout)
 }
 
-// Gives each of the target's samples the mean of what the pixels that share it had in the source.
-fn convert(source: [u8], source_layout: Layout, edit target: [u8], target_layout: Layout) {
-  (width, height) = (target_layout.width, target_layout.height)
-  for component in Component.all {
-    sampling = target_layout.format.sampling_of(component)
-    for top in 0..height by sampling.down {
-      for left in 0..width by sampling.across {
-        var sum = 0, count = 0
-        for y in top..min(top + sampling.down, height) {
-          for x in left..min(left + sampling.across, width) {
-            sum += source[source_layout.sample_offset(component, x, y)]
-            count += 1
-          }
-        }
+type Picture { buffer: [u8], layout: read Layout }
 
-        target[target_layout.sample_offset(component, left, top)] = u8((sum + count / 2) / count)
+// Rows that are built here before they're interleaved.
+type Scratch { brightness: List<u8>, pairs: List<u8>, colors: ColorRows }
+type ColorRows { even: List<u8>, odd: List<u8> }
+
+// Goes down the picture once, so that a source row is still in the cache each time it's needed.
+fn convert(source: Picture, edit target: [u8], layout: Layout) {
+  format = layout.format
+  var scratch = Scratch.new(layout)
+  for y in 0..layout.height {
+    edit out = row(edit target, layout.planes[0], y)
+    if format.family is :packed {
+      source.packed_row(y, format, edit scratch, edit out)
+      continue
+    }
+
+    source.brightness_row(y, edit out)
+    if y % format.sampling.down != 0 { continue }
+    color_y = y / format.sampling.down
+    if format.family is :semi_planar {
+      source.paired_row(
+        y,
+        format,
+        edit scratch.colors,
+        edit row(edit target, layout.planes[1], color_y),
+      )
+    } else {
+      for component in [Component.u, :v] {
+        plane = layout.planes[format.channel(component).plane]
+        source.color_row(
+          y,
+          source.layout.format.channel(component),
+          format.sampling,
+          edit row(edit target, plane, color_y),
+        )
       }
     }
   }
+}
 
-  // A packed row of odd width has room for one more Y than it has pixels. It gets the last one's.
-  if target_layout.format.family is :packed and width % 2 == 1 {
-    for y in 0..height {
-      last = target_layout.sample_offset(:y, width - 1, y)
-      target[last + 2] = target[last]
+fn Scratch.new(target: Layout) -> Scratch {
+  colors = target.width.ceil_div(target.format.sampling.across)
+  Scratch {
+    brightness: List.filled(2 * colors, u8(0)),
+    pairs: List.filled(2 * colors, u8(0)),
+    colors: ColorRows { even: List.filled(colors, u8(0)), odd: List.filled(colors, u8(0)) },
+  }
+}
+
+// Each method below fills `out` with a row of the target, whose first row of pixels is y.
+
+fn Picture.brightness_row(self, y: Int, edit out: [u8]) {
+  rows.extract(row(@buffer, @layout.planes[0], y), @layout.format.channel(:y), edit out)
+}
+
+// One of the source's color channels, at the target's sampling.
+fn Picture.color_row(self, y: Int, channel: Channel, target: Sampling, edit out: [u8]) {
+  sampling = @layout.format.sampling
+  above = @color_bytes(channel, y)
+  below = @color_bytes(channel, min(y + target.down, @layout.height) - 1)
+  if sampling.across < target.across {
+    rows.halve(above, below, channel, @layout.width, edit out)
+  } else if sampling.across > target.across {
+    rows.double(above, channel, edit out)
+  } else if sampling.down < target.down {
+    rows.blend(above, below, channel, edit out)
+  } else {
+    rows.extract(above, channel, edit out)
+  }
+}
+
+// U and V in turn, in the target's order.
+fn Picture.paired_row(self, y: Int, target: Format, edit scratch: ColorRows, edit out: [u8]) {
+  format = @layout.format
+  (u, v) = (format.channel(:u), format.channel(:v))
+  (even, odd) = if target.channel(:u).first < target.channel(:v).first { (u, v) } else { (v, u) }
+  if format.sampling.across == target.sampling.across {
+    // If the source has them in turn too, the two are one channel with half the step.
+    if even.first < odd.first {
+      return @color_row(y, Channel { ..even, step: even.step / 2 }, target.sampling, edit out)
+    }
+
+    // Otherwise a source row may do as it is, unless two have to be blended.
+    if format.sampling.down >= target.sampling.down {
+      if format.family is :planar {
+        return rows.interleave(@color_bytes(even, y), @color_bytes(odd, y), edit out)
+      }
+
+      if format.family is :semi_planar { return rows.swap_pairs(@color_bytes(even, y), edit out) }
     }
   }
+
+  @color_row(y, even, target.sampling, edit scratch.even)
+  @color_row(y, odd, target.sampling, edit scratch.odd)
+  rows.interleave(scratch.even, scratch.odd, edit out)
+}
+
+// Brightness and color in turn.
+fn Picture.packed_row(self, y: Int, target: Format, edit scratch: Scratch, edit out: [u8]) {
+  first_row = row(@buffer, @layout.planes[0], y)
+  if @layout.width % 2 == 0 and @layout.format.family is :packed {
+    if @layout.format == target {
+      out.copy_from(first_row)
+    } else {
+      rows.swap_pairs(first_row, edit out)
+    }
+
+    return
+  }
+
+  // A packed row of odd width has room for one more Y than it has pixels. It gets the last one's.
+  if @layout.width % 2 == 1 {
+    @brightness_row(y, edit scratch.brightness[..@layout.width])
+    scratch.brightness[@layout.width] = scratch.brightness[@layout.width - 1]
+  }
+
+  // A source of even width is planar or semi-planar by now, so its first plane has only Y.
+  brightness = if @layout.width % 2 == 1 { scratch.brightness[..] } else { first_row }
+  @paired_row(y, target, edit scratch.colors, edit scratch.pairs)
+  if target.channel(:y).first == 0 {
+    rows.interleave(brightness, scratch.pairs, edit out)
+  } else {
+    rows.interleave(scratch.pairs, brightness, edit out)
+  }
+}
+
+// Returns the source's row that has a color channel's samples for a row of pixels.
+fn Picture.color_bytes(self, channel: Channel, y: Int) -> [u8] {
+  row(@buffer, @layout.planes[channel.plane], y / @layout.format.sampling.down)
 }

@@ -70,3 +70,64 @@ test "a refused copy writes nothing" {
   expect repack(source, layout, edit target[..4], layout) fails ShortBuffer { needed: 6, size: 4 }
   expect target == layout.new_buffer()
 }
+
+// The source and the target are full of noise, so a byte that's missed or overwritten shows.
+fn expect_plain_answer(source_layout: Layout, target_layout: Layout, seed: u64) {
+  source = noise(source_layout.size, seed)
+  var target = noise(target_layout.size, seed +% 1), expected = copy target
+  repack(source, source_layout, edit target, target_layout)
+  plain_convert(source, source_layout, edit expected, target_layout)
+  expect target == expected
+}
+
+test "every pair of formats gets the plain version's answer" {
+  (first, second) = (each(Format.all), each(Format.all))
+  for (width, height) in [(1, 1), (2, 2), (1, 4), (5, 1), (6, 5), (131, 3), (262, 2)] {
+    source_layout = Layout.padded(first, width, height, Border { left: 1, bottom: 1 }, 3)
+    expect_plain_answer(source_layout, Layout.padded(second, width, height, Border.all(2), 8), 7)
+    expect_plain_answer(Layout.tight(first, width, height), Layout.tight(second, width, height), 8)
+  }
+}
+
+type Small = Int where 1 <= it <= 20
+
+test "any two layouts get the plain version's answer" (
+  formats: [Format; 2],
+  n: [Small; 6],
+  seed: u64,
+) {
+  expect_plain_answer(
+    Layout.padded(formats[0], n[0], n[1], Border.all(n[2] - 1), n[3]),
+    Layout.padded(formats[1], n[0], n[1], Border.all(n[4] - 1), n[5]),
+    seed,
+  )
+}
+
+// Gives each of the target's samples the mean of what the pixels that share it had in the source.
+fn plain_convert(source: [u8], source_layout: Layout, edit target: [u8], target_layout: Layout) {
+  (width, height) = (target_layout.width, target_layout.height)
+  for component in Component.all {
+    sampling = target_layout.format.sampling_of(component)
+    for top in 0..height by sampling.down {
+      for left in 0..width by sampling.across {
+        var sum = 0, count = 0
+        for y in top..min(top + sampling.down, height) {
+          for x in left..min(left + sampling.across, width) {
+            sum += source[source_layout.sample_offset(component, x, y)]
+            count += 1
+          }
+        }
+
+        target[target_layout.sample_offset(component, left, top)] = u8((sum + count / 2) / count)
+      }
+    }
+  }
+
+  // A packed row of odd width has room for one more Y than it has pixels. It gets the last one's.
+  if target_layout.format.family is :packed and width % 2 == 1 {
+    for y in 0..height {
+      last = target_layout.sample_offset(:y, width - 1, y)
+      target[last + 2] = target[last]
+    }
+  }
+}

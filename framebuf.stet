@@ -3,6 +3,7 @@
 
 pub module
 
+import ./borders
 import ./copying
 import ./format
 import ./layout
@@ -37,17 +38,11 @@ pub type SizeMismatch = copying.SizeMismatch
 
 // Returns one of the picture's rows, without its borders. To change it in place, pass the buffer
 // with `edit`, as in `row(edit buffer, layout.planes[0], y).fill(16)`.
-pub fn row(buffer: [u8], plane: Plane, y: Int) -> edit [u8] {
-  require 0 <= y < plane.rows
-
-  start = plane.row_start(y)
-  buffer[start..start + plane.row_size]
-}
+pub fn row(buffer: [u8], plane: Plane, y: Int) -> edit [u8] { view.row(edit buffer, plane, y) }
 
 // Like `row`, with its left and right borders. The top border's rows have negative numbers.
 pub fn bordered_row(buffer: [u8], plane: Plane, y: Int) -> edit [u8] {
-  start = plane.row_start(y)
-  buffer[start - plane.left..start + plane.row_size + plane.right]
+  view.bordered_row(edit buffer, plane, y)
 }
 
 // Copies a picture into another layout, as between two stretches. Brightness is copied exactly.
@@ -56,4 +51,10 @@ pub fn bordered_row(buffer: [u8], plane: Plane, y: Int) -> edit [u8] {
 pub fn repack(source: [u8], source_layout: Layout, edit target: [u8], target_layout: Layout)
     fails SizeMismatch | ShortBuffer {
   copying.repack(source, source_layout, edit target, target_layout)
+}
+
+// Fills the borders by repeating the picture's edges. A stage that reads its borders calls this
+// first, since the stage before it may have changed the picture.
+pub fn fill_borders(edit buffer: [u8], frame: Layout) fails ShortBuffer {
+  borders.fill(edit buffer, frame)
 }

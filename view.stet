@@ -36,14 +36,28 @@ pub fn PlaneView.new(buffer: [u8], layout: Layout, plane: Size) -> PlaneView fai
 pub fn PlaneView.row(self, y: Int) -> [u8] {
   require 0 <= y < @plane.rows
 
-  start = @plane.row_start(y)
-  @buffer[start..start + @plane.row_size]
+  row(@buffer, @plane, y)
 }
 
 // Returns a row with its left and right borders. The top border's rows have negative numbers.
 pub fn PlaneView.bordered_row(self, y: Int) -> [u8] {
   require -@plane.top <= y < @plane.rows + @plane.bottom
 
-  start = @plane.row_start(y)
-  @buffer[start - @plane.left..start + @plane.row_size + @plane.right]
+  bordered_row(@buffer, @plane, y)
+}
+
+internal fn row(buffer: [u8], plane: Plane, y: Int) -> edit [u8] {
+  require 0 <= y < plane.rows, plane.row_start(y) + plane.row_size <= buffer.size
+
+  start = plane.row_start(y)
+  buffer[start..start + plane.row_size]
+}
+
+internal fn bordered_row(buffer: [u8], plane: Plane, y: Int) -> edit [u8] {
+  require -plane.top <= y < plane.rows + plane.bottom
+  require plane.left <= plane.row_start(y)
+  require plane.row_start(y) + plane.row_size + plane.right <= buffer.size
+
+  start = plane.row_start(y)
+  buffer[start - plane.left..start + plane.row_size + plane.right]
 }

@@ -38,6 +38,12 @@ fn time_copies() {
     Console.print(line)
   }
 
+  // This is about the best that a copy of a 4:2:0 frame could do.
+  frame = List.filled(Layout.tight(:i420, 1920, 1080).size, u8(1))
+  var other = List.filled(frame.size, u8(0))
+  micros = best_micros(() => other.copy_from(frame))
+  checksum += other.sum(byte => Int(byte))
+  Console.print("A block copy of {frame.size} bytes takes {micros}")
   Console.print("checksum {checksum}")
 }
 
