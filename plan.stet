@@ -40,10 +40,14 @@ pub fn Plan.new(stages: [Stage], width: Side, height: Side) -> Plan fails Unusab
       and every stretch in result.stretches { serves(stretch, stages, width, height) }
   }
 
+  claim if succeeds {
+    every i, stage in stages { meets(result.layout_for(i), stage) }
+  }
+
   // No way of giving each stage a layout needs fewer copies.
   claim every rival: List<Layout> {
     if succeeds and suits(rival, stages, width, height) {
-      result.copies() <= changes(rival, rival.size)
+      result.stretches.size - 1 <= changes(rival, rival.size)
     }
   }
 
