@@ -1,0 +1,71 @@
+// Runs the widest and the tallest pictures, and an 8K one, through every family of formats and
+// back.
+import framebuf { Border, Component, Format, Layout, Plan, Side, Stage }
+
+fn pattern(component: Component, x: Int, y: Int) -> u8 {
+  // Four pixels share each color, so that no format loses any of it.
+  if component is :y {
+    u8.wrap(x * 7 + y * 13)
+  } else {
+    u8.wrap(x / 2 * 3 + y / 2 * 5 + Int(component))
+  }
+}
+
+fn painted(layout: Layout) -> List<u8> {
+  var buffer = layout.new_buffer()
+  for i, component in Component.all {
+    scale = if component is :y { 1 } else { 2 }
+    for y in 0..layout.planes[i].rows {
+      for x, edit byte in framebuf.row(edit buffer, layout.planes[i], y) {
+        byte = pattern(component, x * scale, y * scale)
+      }
+    }
+  }
+
+  buffer
+}
+
+fn survives(formats: [Format], width: Side, height: Side) -> Bool {
+  stages = formats.map(format => Stage {
+    name: format.name,
+    accepts: [format],
+    row_alignment: 64,
+    border: Border.all(8),
+  })
+
+  var layout = Layout.tight(:i420, width, height), buffer = painted(layout)
+  for stretch in Plan(stages, width, height).stretches {
+    var next = stretch.layout.new_buffer()
+    framebuf.repack(buffer, layout, edit next, stretch.layout)
+    framebuf.fill_borders(edit next, stretch.layout)
+    (layout, buffer) = (stretch.layout, next)
+  }
+
+  // The steps are prime, so that they don't keep in step with the pattern or a vector.
+  for component in Component.all {
+    for y in 0..height by 31 {
+      for x in 0..width by 17 {
+        if buffer[layout.sample_offset(component, x, y)] != pattern(component, x, y) {
+          return false
+        }
+      }
+    }
+
+    corner = layout.sample_offset(component, width - 1, height - 1)
+    if buffer[corner] != pattern(component, width - 1, height - 1) { return false }
+  }
+
+  true
+}
+
+fn main() -> u8 {
+  var is_right = true
+  for (width, height) in [(65_536, 129), (129, 65_536), (7680, 4320)] {
+    if not survives([:yuyv, :nv24, :nv21, :i444, :uyvy, :yv12], width, height) {
+      Log.line("a {width}x{height} picture was changed")
+      is_right = false
+    }
+  }
+
+  if is_right { 0 } else { 1 }
+}
