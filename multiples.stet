@@ -11,12 +11,6 @@ internal fn least_common_multiple(a: Positive, b: Positive) -> Int {
   common = a.gcd(b)
   multiple = a / common * b
   proof is_common_multiple(a, b, common, multiple)
-  prove every n: Size {
-    if n % multiple == 0 { n % a == 0 and n % b == 0 }
-  } by {
-    divides_in_turn(a, multiple, n)
-    divides_in_turn(b, multiple, n)
-  }
 
   prove every n: Size {
     if n % a == 0 and n % b == 0 { n % multiple == 0 }
@@ -27,21 +21,9 @@ internal fn least_common_multiple(a: Positive, b: Positive) -> Int {
   multiple
 }
 
-// Rounding up gives the first multiple that's large enough.
-internal proof fn rounds_up_to_least(n: Size, step: Positive, multiple: Int) {
-  require multiple >= n, multiple % step == 0
-  claim n.round_up(step) <= multiple
-
-  rounded = n.round_up(step)
-  if multiple / step < rounded / step { mul_monotonic(multiple / step + 1, rounded / step, step) }
-}
-
 internal proof fn divides_in_turn(a: Int, b: Int, c: Int) {
   require a >= 1, b >= 1, c >= 0, b % a == 0, c % b == 0
   claim c % a == 0
-
-  multiply_both_sides(b, b / a * a, c / b)
-  division_is_unique(c, a, c / b * (b / a), 0)
 }
 
 proof fn is_common_multiple(a: Int, b: Int, common: Int, multiple: Int) {
@@ -49,11 +31,6 @@ proof fn is_common_multiple(a: Int, b: Int, common: Int, multiple: Int) {
   require multiple == a / common * b
   claim multiple >= 1 and multiple % a == 0 and multiple % b == 0
   claim multiple == b / common * a
-
-  multiply_both_sides(b, b / common * common, a / common)
-  multiply_both_sides(a, a / common * common, b / common)
-  division_is_unique(multiple, a, b / common, 0)
-  division_is_unique(multiple, b, a / common, 0)
 }
 
 // If a smaller common multiple went into this one k times, k * common would divide both numbers.
@@ -63,13 +40,11 @@ proof fn is_least(a: Positive, b: Positive, common: Int, multiple: Int, other: I
   claim other == multiple
 
   k = multiple / other
-  prove k >= 1
   has_larger_divisor(a, b, common, other, k)
   has_larger_divisor(b, a, common, other, k)
-  prove 1 <= common * k <= a
   larger: Positive = common * k
   prove common % larger == 0
-  prove k == 1
+  prove k == 1  // No common divisor is greater than the greatest.
 }
 
 proof fn has_larger_divisor(a: Int, b: Int, common: Int, other: Int, k: Int) {
@@ -78,7 +53,4 @@ proof fn has_larger_divisor(a: Int, b: Int, common: Int, other: Int, k: Int) {
   claim a % (common * k) == 0 and common * k <= a
 
   multiply_both_sides(other, other / b * b, k)
-  prove a / common == other / b * k
-  multiply_both_sides(a / common, other / b * k, common)
-  division_is_unique(a, common * k, other / b, 0)
 }

@@ -90,7 +90,6 @@ pub fn Plan.layout_for(self, stage: Size) -> read Layout {
 
   var at = 0
   while @stretches[at].end <= stage {
-    invariant 0 <= at < @stretches.size and @stretches[at].start <= stage
     decreases @stretches.size - at
 
     at += 1
@@ -130,8 +129,11 @@ fn divide(stages: [Stage], width: Side, height: Side) -> List<Stretch> fails Unu
 
   var stretches = List<Stretch>(), start: Size = 0
   while start < stages.size {
+    // The stages before `start` are settled.
     invariant start <= stages.size and cover(stretches, start)
-    invariant every stretch in stretches { serves(stretch, stages, width, height) }
+
+    // A rival has had to change its layout once for each of our stretches, since none of them could
+    // take in the stage after it.
     invariant every rival: List<Layout> {
       if suits(rival, stages, width, height) {
         if start < stages.size {
@@ -205,11 +207,6 @@ fn longest_in(format: Format, stages: [Stage], start: Size, width: Side, height:
 
   var longest: Stretch? = none, demands = Demands {}
   for at in start..stages.size {
-    invariant end_of(longest, start) == at
-    invariant if longest is some(stretch) {
-      stretch.start == start and serves(stretch, stages, width, height)
-    }
-
     invariant every i in start..at {
       stages[i].accepts.has(format) and demands.alignment % stages[i].row_alignment == 0
     }

@@ -2,7 +2,7 @@
 
 import ./format { Format, Sampling }
 import ./layout { Border, Layout, Side, Stride, least_stride, stride_limit }
-import ./multiples { divides_in_turn, least_common_multiple, rounds_up_to_least }
+import ./multiples { divides_in_turn, least_common_multiple }
 
 must not panic
 
@@ -138,14 +138,4 @@ proof fn no_stride_is_less(layout: Layout, i: Size, border: Border, alignment: S
   require layout.planes[i].stride % alignment == 0
   claim least_stride(layout.format.block(i), layout.width, border, alignment)
     <= layout.planes[i].stride
-
-  block = layout.format.block(i)
-  plane = layout.planes[i]
-  prove block.bytes_for(border.left) <= plane.left by { cases block.width }
-  prove block.bytes_for(border.right) <= plane.right by { cases block.width }
-  rounds_up_to_least(
-    block.bytes_for(border.left) + plane.row_size + block.bytes_for(border.right),
-    alignment,
-    plane.stride,
-  )
 }
