@@ -1,2 +1,88 @@
 # framebuf
-A package that finds a picture buffer layout acceptable to a camera, an effects stage and a display, adding copies only where their demands conflict.
+Finds a picture buffer layout that a camera, an effects stage and a display all accept, and adds copies only where their demands conflict. It also gives views of the planes, checks crops and does the copies.
+
+Add it to a program with `stet add PATH/TO/THIS/FOLDER video/framebuf`.
+
+```stet
+import video/framebuf { Border, Plan, PlaneView, Rect, Stage }
+
+fn main() {
+  stages = [
+    Stage { name: "camera", accepts: [:yuyv], row_alignment: 4 },
+    Stage { name: "effects", accepts: [:i420, :nv12], row_alignment: 32, border: Border.all(16) },
+    Stage { name: "display", accepts: [:nv12], row_alignment: 256, max_stride: 2048 },
+  ]
+
+  // The effects and the display can share a buffer, so there's one copy.
+  plan = Plan(stages, 1280, 720)
+  (camera, display) = (plan.layout_for(0), plan.layout_for(2))
+  Console.print("{plan.copies()} copy, to a stride of {display.planes[0].stride}")  // 1 and 1536
+
+  var captured = camera.new_buffer(), shown = display.new_buffer()
+  framebuf.row(edit captured, camera.planes[0], 2).fill(200)
+  framebuf.repack(captured, camera, edit shown, display)
+
+  // An odd x would fail with :splits_color.
+  corner = display.crop(Rect { x: 2, y: 2, width: 64, height: 64 })
+  Console.print("{PlaneView(shown, corner, 0).row(0)[0]}")  // 200
+}
+```
+
+demo/main.stet is a longer program, which passes a frame through all three stages.
+
+## Stages
+| Field | What the stage demands |
+|-|-|
+| `accepts` | One of these formats, with its favorite first |
+| `row_alignment` | In every plane, each row of the picture starts at a multiple of this many bytes. It needn't be a power of two |
+| `border` | At least this many pixels of room on each side |
+| `max_stride` | No plane's rows are more than this many bytes apart |
+
+| Color samples | A plane each for Y, U and V | Y, and then U with V | One plane |
+|-|-|-|-|
+| 4:2:0 | `:i420`, `:yv12` | `:nv12`, `:nv21` | |
+| 4:2:2 | `:i422` | `:nv16` | `:yuyv`, `:uyvy` |
+| 4:4:4 | `:i444` | `:nv24` | |
+
+A sample is one byte. A side has 1 to 65,536 pixels, as in AV1 and VP9, and a border 0 to 65,536. An alignment or a stride is from 1 to 2^31 - 1. A number outside its range panics, so test one from outside with `Side.of(n)`, `Pixels.of(n)` or `Stride.of(n)`.
+
+## Calls
+| Call | What it does |
+|-|-|
+| `Plan(stages, width, height)` | Divides the stages into `stretches`, each with a `start`, an `end` and a `layout`. It fails with `Unusable` if a stage can't take the picture even by itself |
+| `plan.layout_for(i)`, `plan.copies()` | The layout that stage i receives, and the copies for each frame |
+| `plan.loses_color()` | Whether a copy goes to a format with fewer color samples |
+| `layout.size`, `layout.planes` | The bytes in a buffer, and each plane's `offset`, `stride`, `row_size` and `rows` |
+| `Layout.tight(format, width, height)` | The layout with no padding, as in a raw video file |
+| `layout.sample_offset(:u, x, y)` | Where a pixel's Y, U or V is, in any format |
+| `PlaneView(buffer, layout, i)` | Reads plane i in place, by `row(y)` or `bordered_row(y)` |
+| `framebuf.row(edit buffer, plane, y)` | A row to write in place. There's a `bordered_row` too |
+| `layout.crop(rect)` | The layout of part of the same buffer. It fails with `:empty`, `:outside_picture` or `:splits_color` |
+| `layout.check_crop(rect)`, `plan.check_crop(rect)` | Just the check, for one layout or for every stretch |
+| `stage.can_use(layout)` | Whether a layout meets a stage's demands. Ask before you hand it a crop, which has no border and may not be aligned |
+| `framebuf.repack(source, layout, edit target, layout)` | Copies a picture between any two layouts of one size, including crops |
+| `framebuf.fill_borders(edit buffer, layout)` | Repeats the picture's edges into its borders. Nothing else fills them |
+
+The buffers are yours, and any with at least `layout.size` bytes will do. **Offsets are aligned from the buffer's start.** If a device needs aligned addresses, get its buffer from an allocator that can place it at a multiple of the stretch's `buffer_alignment`. `new_buffer()` doesn't promise that.
+
+## Speed
+On one core of a recent Xeon, a copy of a 1080p frame takes about 0.25 ms from YUYV to NV12, where a plain block copy of the result takes 0.22 ms. The slowest pair of formats takes about 0.8 ms. Planning 100,000 stages takes 30 ms. To measure yours, build bench/main.stet with `stet build bench/main.stet -o tmp/bench`, and run that.
+
+## What's proved
+- A plan gives every stage a layout that meets all of its demands, and `can_use` says exactly whether a layout does.
+- No other choice of layouts needs fewer copies, whatever their formats, strides, offsets and borders. A pipeline is refused only if the stage that's named can use no layout at all.
+- In every layout, including a crop's, the rows and their borders are inside the buffer, and no two share a byte.
+- A crop is allowed exactly when it has pixels, is inside the picture, and has no edge between two pixels that share a color sample.
+- A copy is refused exactly when the pictures' sizes differ or a buffer is too short, and then it writes nothing.
+- Planning, cropping and making a view can't overflow or panic, given arguments in range.
+
+Those proofs take the table of formats as given: which planes each has, and which pixels share a sample.
+
+## What's only tested
+- The table of formats, against sizes and byte orders that were written out by hand.
+- That a crop's pixels are the ones that were asked for, for every crop of a small picture in every format.
+- What a copy writes, and that it writes nothing else, against a version that goes a sample at a time, for every pair of formats.
+- What `fill_borders` writes.
+- Which plan is chosen among those with the fewest copies, and what `copies()` and `loses_color()` report.
+
+The indexes in `repack` and `fill_borders` that aren't proved are checked at run time. So are a row's number, and the size of a buffer that's given to `framebuf.row` or `framebuf.bordered_row`.
