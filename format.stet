@@ -20,7 +20,16 @@ pub table Sampling | across: Sharing | down: Sharing {
   yuv444           | 1               | 1
 }
 
-internal fn Sampling.is_at_least(self, other: Sampling) -> Bool { Int(self) >= Int(other) }
+internal fn Sampling.is_at_least(self, other: Sampling) -> Bool {
+  claim result == keeps_color(other, self)
+
+  Int(self) >= Int(other)
+}
+
+// Pixels that had color samples of their own before a copy still do after it.
+pub spec fn keeps_color(before: Sampling, after: Sampling) -> Bool {
+  after.across <= before.across and after.down <= before.down
+}
 
 // planar has a plane each for Y, U and V. semi_planar has one for Y, and one in which U and V take
 // turns. packed has them all in one plane, with four bytes for each pair of pixels.

@@ -3,7 +3,7 @@
 // Stages that can share a buffer still can when some of them leave. So nothing is lost by making
 // each stretch as long as possible, and one pass from the first stage finds the fewest.
 
-import ./format { Format, Sampling }
+import ./format { Format, Sampling, keeps_color }
 import ./layout { CropError, Layout, Rect, Side, Stride, allows_crop }
 import ./stage { Demands, Stage, meets, satisfies }
 
@@ -47,14 +47,12 @@ pub fn Plan.new(stages: [Stage], width: Side, height: Side) -> Plan fails Unusab
   // No way of giving each stage a layout needs fewer copies.
   claim every rival: List<Layout> {
     if succeeds and suits(rival, stages, width, height) {
-      result.stretches.size - 1 <= changes(rival, rival.size)
+      result.copies() <= changes(rival, rival.size)
     }
   }
 
   // It's refused only if there's no way at all.
-  claim if fails Unusable(stage) {
-    cannot_share(stages, stage.index, stage.index + 1, width, height)
-  }
+  claim if fails Unusable(stage) { is_at_fault(stage, stages, width, height) }
 
   stretches = divide(stages, width, height)
   for detail in reverse [Sampling.yuv422, :yuv444] {
@@ -68,10 +66,26 @@ pub fn Plan.new(stages: [Stage], width: Side, height: Side) -> Plan fails Unusab
   Plan { stage_count: stages.size, stretches }
 }
 
-pub fn Plan.copies(self) -> Size { max(@stretches.size - 1, 0) }
+// Returns the number of copies that each frame goes through.
+pub fn Plan.copies(self) -> Size {
+  // It leaves none out. `Plan.new` claims that no layouts need fewer, so it adds none either.
+  claim every given: List<Layout> {
+    if hands_out(@stretches, given) { changes(given, given.size) <= result }
+  } by {
+    if not @stretches.is_empty() {
+      changes_only_between(@stretches, given, @stretches.size - 1, given.size)
+    }
+  }
+
+  max(@stretches.size - 1, 0)
+}
 
 // Whether any copy goes to a format with fewer color samples.
 pub fn Plan.loses_color(self) -> Bool {
+  claim result == any i in 1..@stretches.size {
+    not keeps_color(@stretches[i - 1].layout.format.sampling, @stretches[i].layout.format.sampling)
+  }
+
   for i in 1..@stretches.size {
     before = @stretches[i - 1].layout.format.sampling
     if not @stretches[i].layout.format.sampling.is_at_least(before) { return true }
@@ -123,9 +137,7 @@ fn divide(stages: [Stage], width: Side, height: Side) -> List<Stretch> fails Unu
     }
   }
 
-  claim if fails Unusable(stage) {
-    cannot_share(stages, stage.index, stage.index + 1, width, height)
-  }
+  claim if fails Unusable(stage) { is_at_fault(stage, stages, width, height) }
 
   var stretches = List<Stretch>(), start: Size = 0
   while start < stages.size {
@@ -260,6 +272,12 @@ spec fn cannot_share(stages: [Stage], start: Int, end: Int, width: Side, height:
   }
 }
 
+// The stage with this index has this name, and can use no layout at all.
+spec fn is_at_fault(stage: Unusable, stages: [Stage], width: Side, height: Side) -> Bool {
+  cannot_share(stages, stage.index, stage.index + 1, width, height)
+    and stage.name == stages[stage.index].name
+}
+
 spec fn reaches_no_further(
   format: Format,
   stages: [Stage],
@@ -277,6 +295,14 @@ spec fn reaches_no_further(
 spec fn suits(layouts: [Layout], stages: [Stage], width: Side, height: Side) -> Bool {
   layouts.size == stages.size and every i, layout in layouts {
     layout.width == width and layout.height == height and meets(layout, stages[i])
+  }
+}
+
+// These are the layouts that the stretches give to their stages.
+spec fn hands_out(stretches: [Stretch], layouts: [Layout]) -> Bool {
+  cover(stretches, layouts.size) and every stretch in stretches {
+    stretch.end <= layouts.size
+      and every i in stretch.start..stretch.end { layouts[i] == stretch.layout }
   }
 }
 
@@ -298,4 +324,17 @@ proof fn stays_the_same(layouts: [Layout], start: Int, end: Int) {
   decreases end
 
   if end > start + 1 { stays_the_same(layouts, start, end - 1) }
+}
+
+proof fn changes_only_between(stretches: [Stretch], layouts: [Layout], at: Int, count: Int) {
+  require hands_out(stretches, layouts), 0 <= at < stretches.size
+  require stretches[at].start < count <= stretches[at].end
+  claim changes(layouts, count) <= at
+  decreases count
+
+  if count - 1 > stretches[at].start {
+    changes_only_between(stretches, layouts, at, count - 1)
+  } else if at > 0 {
+    changes_only_between(stretches, layouts, at - 1, count - 1)
+  }
 }

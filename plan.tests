@@ -47,7 +47,8 @@ test "three stages need a copy even though each pair could share" {
 
 test "a stage that can't take the picture is named" {
   expect Plan([camera, effects, display], 2049, 1080) fails Unusable { index: 2, name: "display" }
-  expect Plan([camera, taking([]), display], 64, 64) fails Unusable { index: 1, .. }
+  expect Plan([camera, taking([]), display], 64, 64) fails Unusable { index: 1, name: "stage" }
+  expect Plan([display, camera, taking([])], 2049, 64) fails Unusable { index: 0, name: "display" }
   expect "{Unusable { index: 2, name: "display" }}"
     == "stage 2 (display) accepts no format whose rows fit in its largest stride"
 }
@@ -55,6 +56,11 @@ test "a stage that can't take the picture is named" {
 test "an empty pipeline needs no buffer" {
   plan = Plan([], 64, 64)
   expect plan.stretches.is_empty() and plan.copies() == 0
+}
+
+test "a long pipeline can need a copy at every stage" {
+  stages = List.filled_by(1000, i => taking([Format.all[i % 2]]))
+  expect Plan(stages, 64, 64).copies() == 999
 }
 
 test "huge alignments that conflict cost a copy, and don't overflow" {
@@ -73,6 +79,20 @@ test "color detail isn't worth an extra copy, but its loss is reported" {
   plan = Plan([taking([:yuyv]), taking([:i420, :i422]), taking([:i420, :nv16])], 64, 64)
   expect outline(plan) == [(0, 1, :yuyv), (1, 3, :i420)]
   expect plan.loses_color()
+}
+
+fn loses_color_through(formats: List<Format>) -> Bool {
+  Plan(formats.map(format => taking([format])), 64, 64).loses_color()
+}
+
+test loses_color_through {
+  []                           => false
+  [:i444]                      => false
+  [:nv12, :i420, :yuyv, :i444] => false
+  [:i444, :yuyv]               => true
+  [:yuyv, :uyvy, :nv16, :nv12] => true
+  [:nv12, :i444, :nv12]        => true
+  [:yuyv, :nv12, :i444]        => true
 }
 
 test "it doesn't choose more color detail than the first stage's favorite has" {
