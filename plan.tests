@@ -194,3 +194,71 @@ test "it needs as few copies as a search of every division" (seed: u16) {
     }
   }
 }
+
+// Makes each stretch as long as it can be, in the first of its first stage's formats that will do.
+fn model_outline(stages: [Stage], formats: [Format], width: Int) -> List<(Int, Int, Format)>? {
+  var found = List<(Int, Int, Format)>(), start = 0
+  while start < stages.size {
+    var choices = List<(Int, Int, Format)>()
+    for end in reverse start + 1..=stages.size {
+      for format in stages[start].accepts {
+        if formats.has(format) and model_can_share(stages[start..end], format, width) {
+          choices.push((start, end, format))
+        }
+      }
+    }
+
+    choice = try choices.first()
+    found.push(choice)
+    start = choice.1
+  }
+
+  found
+}
+
+test "it chooses the plan that NOTES.md describes, or names the first stage at fault" (seed: u16) {
+  width = 1 + seed % 16
+  stages = List.filled_by(1 + Sim.below(6), i => Stage { ..any_stage(), name: "stage {i}" })
+  var expected = model_outline(stages, Format.all, width) else {
+    index = stages.find_where(stage => model_outline([stage], Format.all, width) is none)
+      else panic("stages that each work alone can be planned")
+    expect Plan(stages, width, 5) fails Unusable { index, name: "stage {index}" }
+    return
+  }
+
+  for pixels in [2, 1] {
+    formats = Format.all.filter(format => pixels_per_color(format.sampling) <= pixels)
+    finer = model_outline(stages, formats, width) else continue
+    if formats.has(stages[0].accepts[0]) and finer.size == expected.size { expected = finer }
+  }
+
+  plan = Plan(stages, width, 5)
+  expect outline(plan) == expected
+  for stretch in plan.stretches { expect_no_waste(stretch, stages[stretch.start..stretch.end]) }
+}
+
+// The border, the alignment and the strides are the least that these stages can share.
+fn expect_no_waste(stretch: Stretch, stages: [Stage]) {
+  layout = stretch.layout
+  expect layout.border == Border {
+    left: largest(stages.map(stage => Int(stage.border.left))),
+    top: largest(stages.map(stage => Int(stage.border.top))),
+    right: largest(stages.map(stage => Int(stage.border.right))),
+    bottom: largest(stages.map(stage => Int(stage.border.bottom))),
+  }
+
+  for smaller in 1..stretch.buffer_alignment {
+    expect stages.any(stage => smaller % stage.row_alignment != 0)
+  }
+
+  for plane in layout.planes {
+    expect plane.stride - stretch.buffer_alignment < plane.left + plane.row_size + plane.right
+  }
+}
+
+test "of two levels of color detail that cost no copy, it keeps the higher" {
+  stages = [taking([:i444]), taking([:nv12, :nv16, :nv24])]
+  expect outline(Plan(stages, 64, 64)) == [(0, 1, :i444), (1, 2, :nv24)]
+  expect outline(Plan([stages[0], taking([:nv12, :nv16])], 64, 64))
+    == [(0, 1, :i444), (1, 2, :nv16)]
+}
