@@ -51,7 +51,7 @@ pub fn Layout.crop(self, rect: Rect) -> Layout fails CropError {
     invariant planes.size == i
     invariant every j, inner in planes {
       is_within(inner, @planes[j])
-        and has_shape(inner, @format.block(j), rect.width, rect.height, Border {})
+        and has_shape(inner, @format, j, rect.width, rect.height, Border {})
     }
 
     planes.push(plane.crop(@format.block(i), rect.x, rect.y, rect.width, rect.height))
@@ -65,7 +65,7 @@ fn Plane.crop(self, block: Block, x: Pixels, y: Pixels, width: Side, height: Sid
   require block.rows_for(y) + block.rows_for(height) <= @rows
   proved require @end_byte() <= 1 << 56
 
-  claim is_within(result, self) and has_shape(result, block, width, height, Border {})
+  claim is_within(result, self)
 
   Plane {
     offset: @row_start(block.rows_for(y)) + block.bytes_for(x),

@@ -62,6 +62,11 @@ internal data Block { width: Sharing, height: Sharing, size: BlockSize }
 internal fn Format.block(self, plane: Size) -> Block {
   require plane < @plane_count()
 
+  claim every pixels: Pixels {
+    result.bytes_for(pixels) == bytes_in_row(self, plane, pixels)
+      and result.rows_for(pixels) == rows_in_plane(self, plane, pixels)
+  }
+
   if @family is :packed { return Block { width: 2, height: 1, size: 4 } }
   if plane == 0 { return Block { width: 1, height: 1, size: 1 } }
   Block {
@@ -76,6 +81,23 @@ internal fn Block.bytes_for(self, pixels: Pixels) -> RowBytes { pixels.ceil_div(
 
 // Returns the rows of a plane that cover this many rows of pixels.
 internal fn Block.rows_for(self, pixels: Pixels) -> Pixels { pixels.ceil_div(@height) }
+
+// What the claims mean by a plane's size. These two are written from the formats' definitions, and
+// mustn't use Block, so that a slip in it can't change the claims too.
+pub spec fn bytes_in_row(format: Format, plane: Int, pixels: Int) -> Int {
+  pairs = (pixels + 1) / 2
+  match format {
+    :i420 | :yv12 | :i422 => if plane == 0 { pixels } else { pairs }
+    :nv12 | :nv21 | :nv16 => if plane == 0 { pixels } else { 2 * pairs }
+    :yuyv | :uyvy => 4 * pairs
+    :i444 => pixels
+    :nv24 => if plane == 0 { pixels } else { 2 * pixels }
+  }
+}
+
+pub spec fn rows_in_plane(format: Format, plane: Int, pixels: Int) -> Int {
+  if plane > 0 and format is :i420 | :yv12 | :nv12 | :nv21 { (pixels + 1) / 2 } else { pixels }
+}
 
 pub type Component = y | u | v
 

@@ -2,7 +2,7 @@
 
 part crop
 
-import ./format { Block, Component, Format, Pixels, RowBytes, Sharing }
+import ./format { Block, Component, Format, Pixels, RowBytes, Sharing, bytes_in_row, rows_in_plane }
 
 must not panic
 
@@ -73,7 +73,7 @@ pub type Layout {
   pub readonly size: Size,  // The bytes that a buffer needs.
 }
   claim @planes.size == @format.plane_count()
-  claim every i, plane in @planes { has_shape(plane, @format.block(i), @width, @height, @border) }
+  claim every i, plane in @planes { has_shape(plane, @format, i, @width, @height, @border) }
   // The planes are inside the buffer, and share no byte.
   claim every plane in @planes { plane.end_byte() <= @size }
   claim every i in 0..@planes.size {
@@ -82,13 +82,21 @@ pub type Layout {
 
 Layout is Equal
 
-spec fn has_shape(plane: Plane, block: Block, width: Side, height: Side, border: Border) -> Bool {
-  plane.row_size == block.bytes_for(width)
-    and plane.rows == block.rows_for(height)
-    and plane.left == block.bytes_for(border.left)
-    and plane.top == block.rows_for(border.top)
-    and plane.right == block.bytes_for(border.right)
-    and plane.bottom == block.rows_for(border.bottom)
+// The plane is the right size to be a format's ith.
+spec fn has_shape(
+  plane: Plane,
+  format: Format,
+  i: Int,
+  width: Int,
+  height: Int,
+  border: Border,
+) -> Bool {
+  plane.row_size == bytes_in_row(format, i, width)
+    and plane.rows == rows_in_plane(format, i, height)
+    and plane.left == bytes_in_row(format, i, border.left)
+    and plane.top == rows_in_plane(format, i, border.top)
+    and plane.right == bytes_in_row(format, i, border.right)
+    and plane.bottom == rows_in_plane(format, i, border.bottom)
 }
 
 pub spec fn Layout.holds(self, format: Format, width: Side, height: Side) -> Bool {
