@@ -38,10 +38,17 @@ pub type SizeMismatch = copying.SizeMismatch
 
 // Returns one of the picture's rows, without its borders. To change it in place, pass the buffer
 // with `edit`, as in `row(edit buffer, layout.planes[0], y).fill(16)`.
-pub fn row(buffer: [u8], plane: Plane, y: Int) -> edit [u8] { view.row(edit buffer, plane, y) }
+pub fn row(buffer: [u8], plane: Plane, y: Int) -> edit [u8] {
+  require 0 <= y < plane.rows, plane.row_start(y) + plane.row_size <= buffer.size
+
+  view.row(edit buffer, plane, y)
+}
 
 // Like `row`, with its left and right borders. The top border's rows have negative numbers.
 pub fn bordered_row(buffer: [u8], plane: Plane, y: Int) -> edit [u8] {
+  require -plane.top <= y < plane.rows + plane.bottom
+  require plane.row_start(y) + plane.row_size + plane.right <= buffer.size
+
   view.bordered_row(edit buffer, plane, y)
 }
 

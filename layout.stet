@@ -55,10 +55,14 @@ pub spec fn Plane.end_byte(self) -> Int {
   @offset + (@rows + @bottom - 1) * @stride + @row_size + @right
 }
 
+// Where byte x of row y is. The left and top borders have negative numbers.
+pub spec fn Plane.at(self, x: Int, y: Int) -> Int { @offset + y * @stride + x }
+
 // Returns where a row of the picture starts, or where it would if it's one of the border's.
 pub fn Plane.row_start(self, y: Int) -> Int {
   require -@top <= y < @rows + @bottom
 
+  claim result == @at(0, y)
   claim @first_byte() <= result - @left and result + @row_size + @right <= @end_byte()
 
   @offset + y * @stride

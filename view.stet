@@ -22,11 +22,17 @@ internal fn check_size(buffer: [u8], layout: Layout) fails ShortBuffer {
 pub type PlaneView { pub readonly plane: Plane, buffer: [u8] }
   claim @plane.end_byte() <= @buffer.size
 
+// The whole buffer that the view looks into.
+pub spec fn PlaneView.bytes(self) -> [u8] { @buffer }
+
 pub fn PlaneView.new(buffer: [u8], layout: Layout, plane: Size) -> PlaneView fails ShortBuffer {
   require plane < layout.planes.size
   from buffer
 
   claim fails == (buffer.size < layout.size)
+  claim if succeeds {
+    result.plane == layout.planes[plane] and result.bytes() == buffer
+  }
 
   check_size(buffer, layout)
   PlaneView { plane: layout.planes[plane], buffer }
@@ -36,12 +42,16 @@ pub fn PlaneView.new(buffer: [u8], layout: Layout, plane: Size) -> PlaneView fai
 pub fn PlaneView.row(self, y: Int) -> [u8] {
   require 0 <= y < @plane.rows
 
+  claim result == @bytes()[@plane.at(0, y)..@plane.at(@plane.row_size, y)]
+
   row(@buffer, @plane, y)
 }
 
 // Returns a row with its left and right borders. The top border's rows have negative numbers.
 pub fn PlaneView.bordered_row(self, y: Int) -> [u8] {
   require -@plane.top <= y < @plane.rows + @plane.bottom
+
+  claim result == @bytes()[@plane.at(-@plane.left, y)..@plane.at(@plane.row_size + @plane.right, y)]
 
   bordered_row(@buffer, @plane, y)
 }

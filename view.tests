@@ -15,6 +15,7 @@ test "a view reaches the borders on every side" {
   view = PlaneView(buffer, layout, 0)
   expect view.row(0) == [16, 17]
   expect view.bordered_row(-1) == [7, 8, 9, 10] and view.bordered_row(2) == [31, 32, 33, 34]
+  expect view.bordered_row(0) == [15, 16, 17, 18] and view.bordered_row(1) == [23, 24, 25, 26]
 }
 
 test "a short buffer is refused, and a long one isn't" {
