@@ -45,12 +45,28 @@ pub fn Layout.crop(self, rect: Rect) -> Layout fails CropError {
     result.format == @format and result.width == rect.width and result.height == rect.height
   }
 
+  // Each of its pixels is the one that was asked for.
+  claim if succeeds {
+    every component: Component {
+      every x in 0..rect.width {
+        every y in 0..rect.height {
+          result.sample_offset(component, x, y) == @sample_offset(component, rect.x + x, rect.y + y)
+        }
+      }
+    }
+  }
+
+  claim if succeeds { result.border == Border {} and result.size == @size }
+
   @check_crop(rect)
   var planes = List<Plane>()
   for i, plane in @planes {
     invariant planes.size == i
     invariant every j, inner in planes {
       is_within(inner, @planes[j])
+        and inner.stride == @planes[j].stride
+        and inner.offset
+          == @planes[j].at(bytes_in_row(@format, j, rect.x), rows_in_plane(@format, j, rect.y))
         and has_shape(inner, @format, j, rect.width, rect.height, Border {})
     }
 

@@ -119,6 +119,11 @@ pub fn Layout.sample_offset(self, component: Component, x: Int, y: Int) -> Size 
 
   claim result < @size
 
+  // It's in the pixel's row of the component's plane, and not in a border or in padding.
+  spec plane = @planes[@format.channel(component).plane]
+  spec row = y / @format.sampling_of(component).down
+  claim row < plane.rows and plane.at(0, row) <= result < plane.at(plane.row_size, row)
+
   channel = @format.channel(component)
   sampling = @format.sampling_of(component)
   @planes[channel.plane].row_start(y / sampling.down)
