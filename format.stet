@@ -103,7 +103,12 @@ pub type Component = y | u | v
 
 // Where a component's samples lie in each row of its plane: at byte `first`, and then at every
 // `step` bytes.
-internal data Channel { plane: Size, first: Size, step: BlockSize }
+internal data Channel { plane: Size, first: Size, step: BlockSize } where first < step and step != 3
+
+// A row's ith sample.
+internal spec fn Channel.sample(self, row: [u8], i: Int) -> Int {
+  row.get(@first + i * @step) else 0
+}
 
 internal table Format.channel(self, component: Component) -> Channel {
   :yuyv                   | :y => Channel { plane: 0, first: 0, step: 2 }
