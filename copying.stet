@@ -1,9 +1,11 @@
 // Copies a picture from one layout to another.
 
-import ./format { Channel, Component, Format, Sampling }
+import ./format { Channel, Component, Format, Sampling, bytes_in_row }
 import ./layout { Layout, Side }
 import ./rows
 import ./view { ShortBuffer, check_size, row }
+
+must not panic
 
 // A copy doesn't scale, so both layouts have to be for pictures of one size.
 pub data SizeMismatch { source: (Side, Side), target: (Side, Side) }
@@ -35,42 +37,35 @@ internal fn repack(source: [u8], source_layout: Layout, edit target: [u8], targe
 }
 
 type Picture { buffer: [u8], layout: read Layout }
+  claim @layout.size <= @buffer.size
 
 // Rows that are built here before they're interleaved.
 type Scratch { brightness: List<u8>, pairs: List<u8>, colors: ColorRows }
 type ColorRows { even: List<u8>, odd: List<u8> }
 
+// How many samples a row of pixels has.
+spec fn samples_across(width: Int, sampling: Sampling) -> Int {
+  if sampling.across == 1 { width } else { (width + 1) / 2 }
+}
+
+spec fn Scratch.fits(self, count: Int) -> Bool {
+  @brightness.size == 2 * count and @pairs.size == 2 * count and @colors.fit(count)
+}
+
+spec fn ColorRows.fit(self, count: Int) -> Bool { @even.size == count and @odd.size == count }
+
 // Goes down the picture once, so that a source row is still in the cache each time it's needed.
 fn convert(source: Picture, edit target: [u8], layout: Layout) {
+  proved require layout.width == source.layout.width and layout.height == source.layout.height
+  proved require layout.size <= target.size
+
   format = layout.format
   var scratch = Scratch.new(layout)
   for y in 0..layout.height {
-    edit out = row(edit target, layout.planes[0], y)
-    if format.family is :packed {
-      source.packed_row(y, format, edit scratch, edit out)
-      continue
-    }
-
-    source.brightness_row(y, edit out)
-    if y % format.sampling.down != 0 { continue }
-    color_y = y / format.sampling.down
-    if format.family is :semi_planar {
-      source.paired_row(
-        y,
-        format,
-        edit scratch.colors,
-        edit row(edit target, layout.planes[1], color_y),
-      )
-    } else {
-      for component in [Component.u, :v] {
-        plane = layout.planes[format.channel(component).plane]
-        source.color_row(
-          y,
-          source.layout.format.channel(component),
-          format.sampling,
-          edit row(edit target, plane, color_y),
-        )
-      }
+    for i, plane in layout.planes {
+      down = format.block(i).height
+      if y % down != 0 { continue }
+      source.plane_row(y, format, i, edit scratch, edit row(edit target, plane, y / down))
     }
   }
 }
@@ -86,12 +81,46 @@ fn Scratch.new(target: Layout) -> Scratch {
 
 // Each method below fills `out` with a row of the target, whose first row of pixels is y.
 
+// A row of any of the target's planes.
+fn Picture.plane_row(
+  self,
+  y: Int,
+  target: Format,
+  plane: Size,
+  edit scratch: Scratch,
+  edit out: [u8],
+) {
+  spec count = samples_across(@layout.width, target.sampling)
+
+  proved require 0 <= y < @layout.height and plane < target.plane_count()
+  proved require scratch.fits(count) and out.size == bytes_in_row(target, plane, @layout.width)
+
+  claim scratch.fits(count)
+
+  if target.family is :packed { return @packed_row(y, target, edit scratch, edit out) }
+  if plane == 0 { return @brightness_row(y, edit out) }
+  if target.family is :semi_planar { return @paired_row(y, target, edit scratch.colors, edit out) }
+  component: Component = if target.channel(:u).plane == plane { :u } else { :v }
+  @color_row(y, @layout.format.channel(component), target.sampling, edit out)
+}
+
 fn Picture.brightness_row(self, y: Int, edit out: [u8]) {
+  proved require 0 <= y < @layout.height and out.size == @layout.width
+
   rows.extract(row(@buffer, @layout.planes[0], y), @layout.format.channel(:y), edit out)
 }
 
 // One of the source's color channels, at the target's sampling.
 fn Picture.color_row(self, y: Int, channel: Channel, target: Sampling, edit out: [u8]) {
+  proved require 0 <= y < @layout.height and @has_color_in(channel.plane)
+  proved require if @layout.format.sampling.across == target.across {
+    channel.step * out.size <= @layout.planes[channel.plane].row_size
+  } else {
+    out.size == samples_across(@layout.width, target)
+      and channel.step * samples_across(@layout.width, @layout.format.sampling)
+        <= @layout.planes[channel.plane].row_size
+  }
+
   sampling = @layout.format.sampling
   above = @color_bytes(channel, y)
   below = @color_bytes(channel, min(y + target.down, @layout.height) - 1)
@@ -108,6 +137,12 @@ fn Picture.color_row(self, y: Int, channel: Channel, target: Sampling, edit out:
 
 // U and V in turn, in the target's order.
 fn Picture.paired_row(self, y: Int, target: Format, edit scratch: ColorRows, edit out: [u8]) {
+  spec count = samples_across(@layout.width, target.sampling)
+
+  proved require 0 <= y < @layout.height and scratch.fit(count) and out.size == 2 * count
+
+  claim scratch.fit(count)
+
   format = @layout.format
   (u, v) = (format.channel(:u), format.channel(:v))
   (even, odd) = if target.channel(:u).first < target.channel(:v).first { (u, v) } else { (v, u) }
@@ -134,6 +169,13 @@ fn Picture.paired_row(self, y: Int, target: Format, edit scratch: ColorRows, edi
 
 // Brightness and color in turn.
 fn Picture.packed_row(self, y: Int, target: Format, edit scratch: Scratch, edit out: [u8]) {
+  spec count = samples_across(@layout.width, target.sampling)
+
+  proved require 0 <= y < @layout.height and target.family is :packed
+  proved require scratch.fits(count) and out.size == 4 * count
+
+  claim scratch.fits(count)
+
   first_row = row(@buffer, @layout.planes[0], y)
   if @layout.width % 2 == 0 and @layout.format.family is :packed {
     if @layout.format == target {
@@ -163,5 +205,13 @@ fn Picture.packed_row(self, y: Int, target: Format, edit scratch: Scratch, edit 
 
 // Returns the source's row that has a color channel's samples for a row of pixels.
 fn Picture.color_bytes(self, channel: Channel, y: Int) -> [u8] {
+  proved require 0 <= y < @layout.height and @has_color_in(channel.plane)
+
+  claim result.size == @layout.planes[channel.plane].row_size
+
   row(@buffer, @layout.planes[channel.plane], y / @layout.format.sampling.down)
+}
+
+spec fn Picture.has_color_in(self, plane: Int) -> Bool {
+  plane == @layout.format.channel(:u).plane or plane == @layout.format.channel(:v).plane
 }
