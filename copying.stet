@@ -24,6 +24,7 @@ internal fn repack(source: [u8], source_layout: Layout, edit target: [u8], targe
       or source.size < source_layout.size
       or target.size < target_layout.size)
   claim if fails { target == old target }
+  claim target_layout.same_outside_picture(old target, target)
 
   source_size = (source_layout.width, source_layout.height)
   target_size = (target_layout.width, target_layout.height)
@@ -59,10 +60,16 @@ fn convert(source: Picture, edit target: [u8], layout: Layout) {
   proved require layout.width == source.layout.width and layout.height == source.layout.height
   proved require layout.size <= target.size
 
+  claim layout.same_outside_picture(old target, target)
+
   format = layout.format
   var scratch = Scratch.new(layout)
   for y in 0..layout.height {
+    invariant layout.same_outside_picture(old target, target)
+
     for i, plane in layout.planes {
+      invariant layout.same_outside_picture(old target, target)
+
       down = format.block(i).height
       if y % down != 0 { continue }
       source.plane_row(y, format, i, edit scratch, edit row(edit target, plane, y / down))

@@ -131,6 +131,19 @@ pub fn Layout.sample_offset(self, component: Component, x: Int, y: Int) -> Size 
     + x / sampling.across * channel.step
 }
 
+// Whether a byte is in one of the picture's rows, and not in a border or in padding.
+pub spec fn Layout.is_in_picture(self, at: Int) -> Bool {
+  any plane in @planes {
+    any y in 0..plane.rows { plane.at(0, y) <= at < plane.at(plane.row_size, y) }
+  }
+}
+
+// The buffers differ only in the picture's rows.
+pub spec fn Layout.same_outside_picture(self, before: [u8], after: [u8]) -> Bool {
+  after.size == before.size
+    and every at in 0..after.size { after[at] == before[at] or @is_in_picture(at) }
+}
+
 // Allocates a buffer of zeros. A buffer from anywhere else will do too, if it has `size` bytes.
 pub fn Layout.new_buffer(self) -> List<u8> { List.filled(@size, u8(0)) }
 
