@@ -1,7 +1,9 @@
 // Copies a picture from one layout to another.
 
+part proofs/copying
+
 import ./format { Channel, Component, Format, Sampling, bytes_in_row }
-import ./layout { Layout, Side }
+import ./layout { Layout, Side, rows_are_apart }
 import ./rows
 import ./view { ShortBuffer, check_size, row }
 
@@ -25,6 +27,7 @@ internal fn repack(source: [u8], source_layout: Layout, edit target: [u8], targe
       or target.size < target_layout.size)
   claim if fails { target == old target }
   claim target_layout.same_outside_picture(old target, target)
+  claim if succeeds { is_copy(source, source_layout, target, target_layout) }
 
   source_size = (source_layout.width, source_layout.height)
   target_size = (target_layout.width, target_layout.height)
@@ -35,6 +38,54 @@ internal fn repack(source: [u8], source_layout: Layout, edit target: [u8], targe
   check_size(source, source_layout)
   check_size(target, target_layout)
   convert(Picture { buffer: source, layout: source_layout }, edit target, target_layout)
+}
+
+// Every pixel of the target has what a copy should give it.
+pub spec fn is_copy(source: [u8], source_layout: Layout, target: [u8], layout: Layout) -> Bool {
+  repeats_last_brightness(source, source_layout, target, layout) and every component: Component {
+    sampling = layout.format.sampling_of(component)
+    every x in 0..layout.width {
+      every y in 0..layout.height {
+        layout.sample(target, component, x, y)
+          == merged(source, source_layout, component, sampling, x, y)
+      }
+    }
+  }
+}
+
+// A packed row of odd width has room for one more Y than it has pixels. It gets the last one's.
+spec fn repeats_last_brightness(
+  source: [u8],
+  source_layout: Layout,
+  target: [u8],
+  layout: Layout,
+) -> Bool {
+  if layout.format.family is :packed and layout.width % 2 == 1 {
+    every y in 0..layout.height {
+      layout.sample(target, :y, layout.width, y)
+        == source_layout.sample(source, :y, layout.width - 1, y)
+    }
+  }
+}
+
+// What a copy gives a pixel: the mean of the pixels that share its sample in the target, with a
+// half rounded up. Those are at most two by two, so their corners count each of them equally.
+pub spec fn merged(
+  source: [u8],
+  layout: Layout,
+  component: Component,
+  sampling: Sampling,
+  x: Int,
+  y: Int,
+) -> Int {
+  (left, top) = (x - x % sampling.across, y - y % sampling.down)
+  right = min(left + sampling.across, layout.width) - 1
+  bottom = min(top + sampling.down, layout.height) - 1
+  (
+    layout.sample(source, component, left, top) + layout.sample(source, component, right, top)
+      + layout.sample(source, component, left, bottom)
+      + layout.sample(source, component, right, bottom) + 2
+  ) / 4
 }
 
 type Picture { buffer: [u8], layout: read Layout }
@@ -61,20 +112,27 @@ fn convert(source: Picture, edit target: [u8], layout: Layout) {
   proved require layout.size <= target.size
 
   claim layout.same_outside_picture(old target, target)
+  claim is_copy(source.buffer, source.layout, target, layout)
 
   format = layout.format
   var scratch = Scratch.new(layout)
   for y in 0..layout.height {
     invariant layout.same_outside_picture(old target, target)
+    invariant source.fills_rows(target, layout, y, 0)
 
     for i, plane in layout.planes {
       invariant layout.same_outside_picture(old target, target)
+      invariant source.fills_rows(target, layout, y, i)
 
       down = format.block(i).height
       if y % down != 0 { continue }
+      spec before = target
       source.plane_row(y, format, i, edit scratch, edit row(edit target, plane, y / down))
+      proof one_more_row(source, before, target, layout, y, i)
     }
   }
+
+  proof rows_make_a_copy(source, target, layout)
 }
 
 fn Scratch.new(target: Layout) -> Scratch {
@@ -102,7 +160,10 @@ fn Picture.plane_row(
   proved require 0 <= y < @layout.height and plane < target.plane_count()
   proved require scratch.fits(count) and out.size == bytes_in_row(target, plane, @layout.width)
 
+  proved require y % target.block(plane).height == 0
+
   claim scratch.fits(count)
+  claim @fills_row(out, target, plane, y)
 
   if target.family is :packed { return @packed_row(y, target, edit scratch, edit out) }
   if plane == 0 { return @brightness_row(y, edit out) }
@@ -114,12 +175,14 @@ fn Picture.plane_row(
 fn Picture.brightness_row(self, y: Int, edit out: [u8]) {
   proved require 0 <= y < @layout.height and out.size == @layout.width
 
+  claim every x, byte in out { byte == @layout.sample(@buffer, :y, x, y) }
+
   rows.extract(row(@buffer, @layout.planes[0], y), @layout.format.channel(:y), edit out)
 }
 
 // One of the source's color channels, at the target's sampling.
 fn Picture.color_row(self, y: Int, channel: Channel, target: Sampling, edit out: [u8]) {
-  proved require 0 <= y < @layout.height and @has_color_in(channel.plane)
+  proved require 0 <= y < @layout.height and y % target.down == 0 and @has_color_in(channel.plane)
   proved require if @layout.format.sampling.across == target.across {
     channel.step * out.size <= @layout.planes[channel.plane].row_size
   } else {
@@ -127,6 +190,8 @@ fn Picture.color_row(self, y: Int, channel: Channel, target: Sampling, edit out:
       and channel.step * samples_across(@layout.width, @layout.format.sampling)
         <= @layout.planes[channel.plane].row_size
   }
+
+  claim every i, byte in out { byte == @resampled(channel, target, i, y) }
 
   sampling = @layout.format.sampling
   above = @color_bytes(channel, y)
@@ -146,9 +211,15 @@ fn Picture.color_row(self, y: Int, channel: Channel, target: Sampling, edit out:
 fn Picture.paired_row(self, y: Int, target: Format, edit scratch: ColorRows, edit out: [u8]) {
   spec count = samples_across(@layout.width, target.sampling)
 
-  proved require 0 <= y < @layout.height and scratch.fit(count) and out.size == 2 * count
+  proved require 0 <= y < @layout.height and y % target.sampling.down == 0
+  proved require scratch.fit(count) and out.size == 2 * count
 
   claim scratch.fit(count)
+  claim every i in 0..count {
+    out[2 * i] == @resampled(@layout.format.channel(leading_color(target)), target.sampling, i, y)
+      and out[2 * i + 1]
+        == @resampled(@layout.format.channel(trailing_color(target)), target.sampling, i, y)
+  }
 
   format = @layout.format
   (u, v) = (format.channel(:u), format.channel(:v))
@@ -182,6 +253,16 @@ fn Picture.packed_row(self, y: Int, target: Format, edit scratch: Scratch, edit 
   proved require scratch.fits(count) and out.size == 4 * count
 
   claim scratch.fits(count)
+  claim every x in 0..2 * count {
+    target.channel(:y).sample(out, x) == @layout.sample(@buffer, :y, min(x, @layout.width - 1), y)
+  }
+
+  claim every i in 0..count {
+    target.channel(:u).sample(out, i)
+        == @resampled(@layout.format.channel(:u), target.sampling, i, y)
+      and target.channel(:v).sample(out, i)
+        == @resampled(@layout.format.channel(:v), target.sampling, i, y)
+  }
 
   first_row = row(@buffer, @layout.planes[0], y)
   if @layout.width % 2 == 0 and @layout.format.family is :packed {
@@ -215,6 +296,7 @@ fn Picture.color_bytes(self, channel: Channel, y: Int) -> [u8] {
   proved require 0 <= y < @layout.height and @has_color_in(channel.plane)
 
   claim result.size == @layout.planes[channel.plane].row_size
+  claim result == @row_with(channel, y)
 
   row(@buffer, @layout.planes[channel.plane], y / @layout.format.sampling.down)
 }

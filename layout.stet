@@ -58,6 +58,15 @@ pub spec fn Plane.end_byte(self) -> Int {
 // Where byte x of row y is. The left and top borders have negative numbers.
 pub spec fn Plane.at(self, x: Int, y: Int) -> Int { @offset + y * @stride + x }
 
+// A row of the picture, without its borders.
+internal spec fn Plane.row_in(self, buffer: [u8], y: Int) -> [u8] {
+  if 0 <= @at(0, y) and @at(@row_size, y) <= buffer.size {
+    buffer[@at(0, y)..@at(@row_size, y)]
+  } else {
+    []
+  }
+}
+
 // Returns where a row of the picture starts, or where it would if it's one of the border's.
 pub fn Plane.row_start(self, y: Int) -> Int {
   require -@top <= y < @rows + @bottom
@@ -103,6 +112,20 @@ spec fn has_shape(
     and plane.bottom == rows_in_plane(format, i, border.bottom)
 }
 
+// Row y of plane i and row z of plane j share no byte, even with their borders.
+pub proof fn rows_are_apart(layout: Layout, i: Size, y: Int, j: Size, z: Int) {
+  require i < layout.planes.size, j < layout.planes.size, (i, y) != (j, z)
+
+  spec a = layout.planes[i]
+  spec b = layout.planes[j]
+
+  require -a.top <= y < a.rows + a.bottom, -b.top <= z < b.rows + b.bottom
+
+  claim 0 <= a.at(-a.left, y) and a.at(a.row_size + a.right, y) <= layout.size
+  claim a.at(a.row_size + a.right, y) <= b.at(-b.left, z)
+    or b.at(b.row_size + b.right, z) <= a.at(-a.left, y)
+}
+
 pub spec fn Layout.holds(self, format: Format, width: Side, height: Side) -> Bool {
   @format == format and @width == width and @height == height
 }
@@ -117,7 +140,7 @@ pub fn Layout.tight(format: Format, width: Side, height: Side) -> Layout {
 pub fn Layout.sample_offset(self, component: Component, x: Int, y: Int) -> Size {
   require 0 <= x < @width, 0 <= y < @height
 
-  claim result < @size
+  claim result == @at(component, x, y) and result < @size
 
   // It's in the pixel's row of the component's plane, and not in a border or in padding.
   spec plane = @planes[@format.channel(component).plane]
@@ -129,6 +152,21 @@ pub fn Layout.sample_offset(self, component: Component, x: Int, y: Int) -> Size 
   @planes[channel.plane].row_start(y / sampling.down)
     + channel.first
     + x / sampling.across * channel.step
+}
+
+// Like `sample_offset`, but it goes on into the borders.
+pub spec fn Layout.at(self, component: Component, x: Int, y: Int) -> Int {
+  channel = @format.channel(component)
+  sampling = @format.sampling_of(component)
+  @planes[channel.plane].at(
+    channel.first + x.floor_div(sampling.across) * channel.step,
+    y.floor_div(sampling.down),
+  )
+}
+
+// One component of a pixel.
+pub spec fn Layout.sample(self, buffer: [u8], component: Component, x: Int, y: Int) -> Int {
+  buffer.get(@at(component, x, y)) else 0
 }
 
 // Whether a byte is in one of the picture's rows, and not in a border or in padding.

@@ -1,6 +1,7 @@
 // Rules that take more than one call to state. They call what a user of the package calls.
 
 import ./framebuf { Component, Layout, Plane, Rect, bordered_row, row }
+import ./layout { rows_are_apart }
 
 // A row is the bytes that its plane says, and writing it changes no others.
 pub fn write_row(edit buffer: [u8], plane: Plane, y: Int, bytes: [u8]) {
@@ -26,20 +27,6 @@ pub fn write_bordered_row(edit buffer: [u8], plane: Plane, y: Int, bytes: [u8]) 
   claim buffer == (old buffer)[..start] + bytes + (old buffer)[end..]
 
   bordered_row(edit buffer, plane, y).copy_from(bytes)
-}
-
-// Row y of plane i and row z of plane j share no byte, even with their borders.
-pub proof fn rows_are_apart(layout: Layout, i: Size, y: Int, j: Size, z: Int) {
-  require i < layout.planes.size, j < layout.planes.size, (i, y) != (j, z)
-
-  spec a = layout.planes[i]
-  spec b = layout.planes[j]
-
-  require -a.top <= y < a.rows + a.bottom, -b.top <= z < b.rows + b.bottom
-
-  claim 0 <= a.at(-a.left, y) and a.at(a.row_size + a.right, y) <= layout.size
-  claim a.at(a.row_size + a.right, y) <= b.at(-b.left, z)
-    or b.at(b.row_size + b.right, z) <= a.at(-a.left, y)
 }
 
 // A byte belongs to one sample alone, and pixels that share a sample get the same byte.
