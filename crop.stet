@@ -56,7 +56,11 @@ pub fn Layout.crop(self, rect: Rect) -> Layout fails CropError {
     }
   }
 
-  claim if succeeds { result.border == Border {} and result.size == @size }
+  claim if succeeds {
+    result.border == Border {}
+      and result.size == @size
+      and every i, plane in result.planes { @starts_at(plane, i, rect) }
+  }
 
   @check_crop(rect)
   var planes = List<Plane>()
@@ -64,16 +68,27 @@ pub fn Layout.crop(self, rect: Rect) -> Layout fails CropError {
     invariant planes.size == i
     invariant every j, inner in planes {
       is_within(inner, @planes[j])
-        and inner.stride == @planes[j].stride
-        and inner.offset
-          == @planes[j].at(bytes_in_row(@format, j, rect.x), rows_in_plane(@format, j, rect.y))
+        and @starts_at(inner, j, rect)
         and has_shape(inner, @format, j, rect.width, rect.height, Border {})
     }
 
     planes.push(plane.crop(@format.block(i), rect.x, rect.y, rect.width, rect.height))
   }
 
-  Layout { ..self, width: rect.width, height: rect.height, border: Border {}, planes }
+  crop = Layout { ..self, width: rect.width, height: rect.height, border: Border {}, planes }
+
+  // Without this step, the search takes half a minute.
+  prove every component: Component {
+    every x in 0..rect.width {
+      every y in 0..rect.height {
+        crop.at(component, x, y) == @at(component, rect.x + x, rect.y + y)
+      }
+    }
+  } by {
+    is_same_pixel(self, rect, crop, component, x, y)
+  }
+
+  crop
 }
 
 fn Plane.crop(self, block: Block, x: Pixels, y: Pixels, width: Side, height: Side) -> Plane {
@@ -95,6 +110,14 @@ fn Plane.crop(self, block: Block, x: Pixels, y: Pixels, width: Side, height: Sid
   }
 }
 
+// The inner plane's rows are those of plane i, from the rectangle's top left corner on.
+pub spec fn Layout.starts_at(self, inner: Plane, i: Int, rect: Rect) -> Bool {
+  outer = @planes.get(i) else return false
+  inner.stride == outer.stride
+    and inner.offset
+      == outer.at(bytes_in_row(@format, i, rect.x), rows_in_plane(@format, i, rect.y))
+}
+
 spec fn is_within(inner: Plane, outer: Plane) -> Bool {
   outer.first_byte() <= inner.first_byte() and inner.end_byte() <= outer.end_byte()
 }
@@ -113,4 +136,28 @@ pub spec fn allows_crop(layout: Layout, rect: Rect) -> Bool {
 
 spec fn shares_with_previous(pixel: Int, side: Side, sharing: Sharing) -> Bool {
   0 < pixel < side and (pixel - 1) / sharing == pixel / sharing
+}
+
+proof fn is_same_pixel(
+  whole: Layout,
+  rect: Rect,
+  crop: Layout,
+  component: Component,
+  x: Int,
+  y: Int,
+) {
+  spec channel = whole.format.channel(component)
+  spec sampling = whole.format.sampling_of(component)
+
+  require allows_crop(whole, rect), crop.format == whole.format, x >= 0, y >= 0
+  require whole.starts_at(crop.planes[channel.plane], channel.plane, rect)
+
+  claim crop.at(component, x, y) == whole.at(component, rect.x + x, rect.y + y)
+
+  // The crop starts on a whole sample, so its own samples line up with the picture's.
+  prove (rect.y + y).floor_div(sampling.down)
+    == rows_in_plane(whole.format, channel.plane, rect.y) + y.floor_div(sampling.down)
+  prove (rect.x + x).floor_div(sampling.across) * channel.step
+    == bytes_in_row(whole.format, channel.plane, rect.x)
+      + x.floor_div(sampling.across) * channel.step
 }

@@ -57,6 +57,17 @@ pub fn bordered_row(buffer: [u8], plane: Plane, y: Int) -> edit [u8] {
 // target's borders and padding are left as they were.
 pub fn repack(source: [u8], source_layout: Layout, edit target: [u8], target_layout: Layout)
     fails SizeMismatch | ShortBuffer {
+  claim fails
+    == (source_layout.width != target_layout.width
+      or source_layout.height != target_layout.height
+      or source.size < source_layout.size
+      or target.size < target_layout.size)
+  claim if fails { target == old target }
+  claim target_layout.same_outside_picture(old target, target)
+  claim if succeeds {
+    copying.is_copy(source, source_layout, target, target_layout)
+  }
+
   copying.repack(source, source_layout, edit target, target_layout)
 }
 

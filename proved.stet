@@ -1,7 +1,8 @@
 // Rules that take more than one call to state. They call what a user of the package calls.
 
-import ./framebuf { Component, Layout, Plane, Rect, bordered_row, row }
-import ./layout { rows_are_apart }
+import ./format { bytes_in_row, keeps_color, rows_in_plane }
+import ./framebuf { Component, Layout, Plane, Rect, bordered_row, repack, row }
+import ./layout { allows_crop, rows_are_apart }
 
 // A row is the bytes that its plane says, and writing it changes no others.
 pub fn write_row(edit buffer: [u8], plane: Plane, y: Int, bytes: [u8]) {
@@ -58,4 +59,82 @@ pub proof fn samples_are_in_order(layout: Layout, component: Component, x: Int, 
   require 0 < x < layout.width, 0 <= y < layout.height
 
   claim layout.sample_offset(component, x - 1, y) <= layout.sample_offset(component, x, y)
+}
+
+// A copy never changes brightness, and never changes color unless the target has less room for it.
+pub fn copy_keeps_the_picture(source: [u8], from: Layout, edit target: [u8], to: Layout) {
+  claim every component: Component {
+    every x in 0..to.width {
+      every y in 0..to.height {
+        if succeeds and (component is :y or keeps_color(from.format.sampling, to.format.sampling)) {
+          target[to.sample_offset(component, x, y)] == source[from.sample_offset(component, x, y)]
+        }
+      }
+    }
+  }
+
+  repack(source, from, edit target, to)
+}
+
+// A copy into part of a picture leaves every other pixel as it was, in color as well as brightness.
+pub fn copy_stays_in_its_crop(
+  source: [u8],
+  from: Layout,
+  edit target: [u8],
+  whole: Layout,
+  rect: Rect,
+) {
+  claim every component: Component {
+    every x in 0..whole.width {
+      every y in 0..whole.height {
+        at = whole.sample_offset(component, x, y)
+        if succeeds and not is_in(rect, x, y) { target[at] == (old target)[at] }
+      }
+    }
+  }
+
+  crop = whole.crop(rect)
+  prove every component: Component {
+    every x in 0..whole.width {
+      every y in 0..whole.height {
+        if not is_in(rect, x, y) { not crop.is_in_picture(whole.at(component, x, y)) }
+      }
+    }
+  } by {
+    misses_the_crop(whole, rect, crop, component, x, y)
+  }
+
+  repack(source, from, edit target, crop)
+}
+
+spec fn is_in(rect: Rect, x: Int, y: Int) -> Bool {
+  rect.x <= x < rect.x + rect.width and rect.y <= y < rect.y + rect.height
+}
+
+proof fn misses_the_crop(
+  whole: Layout,
+  rect: Rect,
+  crop: Layout,
+  component: Component,
+  x: Int,
+  y: Int,
+) {
+  require allows_crop(whole, rect), crop.format == whole.format
+  require crop.width == rect.width, crop.height == rect.height
+  require every i, plane in crop.planes { whole.starts_at(plane, i, rect) }
+  require 0 <= x < whole.width, 0 <= y < whole.height, not is_in(rect, x, y)
+
+  claim not crop.is_in_picture(whole.at(component, x, y))
+
+  at = whole.at(component, x, y)
+  (j, z) = (whole.format.channel(component).plane, y / whole.format.sampling_of(component).down)
+  prove at == whole.sample_offset(component, x, y)
+  prove every i, plane in crop.planes {
+    every r in 0..plane.rows { not (plane.at(0, r) <= at < plane.at(plane.row_size, r)) }
+  } by {
+    (left, top) = (bytes_in_row(whole.format, i, rect.x), rows_in_plane(whole.format, i, rect.y))
+    prove plane.at(0, r) == whole.planes[i].at(left, top + r)
+    prove left + plane.row_size <= whole.planes[i].row_size and top + r < whole.planes[i].rows
+    if (i, top + r) != (j, z) { rows_are_apart(whole, i, top + r, j, z) }
+  }
 }
