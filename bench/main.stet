@@ -1,4 +1,5 @@
-// Times a copy of a 1080p frame between each pair of formats, and the planning of a long pipeline.
+// Times a copy of a 1080p frame between each pair of formats, the filling of its borders, and the
+// planning of a long pipeline.
 import framebuf { Border, Format, Layout, Plan, Stage }
 
 const rounds = 15
@@ -47,6 +48,19 @@ fn time_copies() {
   Console.print("checksum {checksum}")
 }
 
+fn time_borders() {
+  var line = "", checksum = 0
+  for format in Format.all {
+    layout = padded(format)
+    var buffer = List.filled_by(layout.size, i => u8(i % 251))
+    line.add(" {format.name} {best_micros(() => framebuf.fill_borders(edit buffer, layout))}")
+    checksum += buffer.sum(byte => Int(byte))
+  }
+
+  Console.print("Microseconds to fill a border of 16 pixels:{line}")
+  Console.print("checksum {checksum}")
+}
+
 fn time_planning() {
   stages = List.filled_by(100_000, i => Stage {
     name: "stage {i}",
@@ -61,5 +75,6 @@ fn time_planning() {
 
 fn main() {
   time_copies()
+  time_borders()
   time_planning()
 }
