@@ -11,6 +11,8 @@ import ./plan
 import ./stage
 import ./view
 
+must not panic
+
 pub type Format = format.Format
 pub type Component = format.Component
 pub type Family = format.Family
@@ -47,6 +49,7 @@ pub fn row(buffer: [u8], plane: Plane, y: Int) -> edit [u8] {
 // Like `row`, with its left and right borders. The top border's rows have negative numbers.
 pub fn bordered_row(buffer: [u8], plane: Plane, y: Int) -> edit [u8] {
   require -plane.top <= y < plane.rows + plane.bottom
+  require plane.left <= plane.row_start(y)
   require plane.row_start(y) + plane.row_size + plane.right <= buffer.size
 
   view.bordered_row(edit buffer, plane, y)
@@ -74,5 +77,8 @@ pub fn repack(source: [u8], source_layout: Layout, edit target: [u8], target_lay
 // Fills the borders by repeating the picture's edges. A stage that reads its borders calls this
 // first, since the stage before it may have changed the picture.
 pub fn fill_borders(edit buffer: [u8], frame: Layout) fails ShortBuffer {
+  claim fails == (buffer.size < frame.size)
+  claim if fails { buffer == old buffer }
+
   borders.fill(edit buffer, frame)
 }

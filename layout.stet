@@ -55,6 +55,9 @@ pub spec fn Plane.end_byte(self) -> Int {
   @offset + (@rows + @bottom - 1) * @stride + @row_size + @right
 }
 
+// Returns the bytes in a row with its left and right borders.
+internal fn Plane.bordered_size(self) -> Size { @left + @row_size + @right }
+
 // Where byte x of row y is. The left and top borders have negative numbers.
 pub spec fn Plane.at(self, x: Int, y: Int) -> Int { @offset + y * @stride + x }
 
