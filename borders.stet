@@ -1,6 +1,8 @@
 // Fills a picture's borders with its nearest edge, so that a filter can read past the picture
 // without a test at each pixel.
 
+part proofs/borders
+
 import ./format { Channel, Component }
 import ./layout { Layout, Plane, Side }
 import ./view { ShortBuffer, bordered_row, check_size }
@@ -10,16 +12,65 @@ must not panic
 internal fn fill(edit buffer: [u8], layout: Layout) fails ShortBuffer {
   claim fails == (buffer.size < layout.size)
   claim if fails { buffer == old buffer }
+  claim same_outside_planes(old buffer, buffer, layout)
+  claim if succeeds { is_filled(old buffer, buffer, layout) }
 
   check_size(buffer, layout)
-  for i in 0..layout.planes.size { fill_plane(edit buffer, layout, i) }
+  for i in 0..layout.planes.size {
+    invariant same_outside_planes(old buffer, buffer, layout)
+    invariant planes_are_filled(old buffer, buffer, layout, i)
+
+    spec before = buffer
+    fill_plane(edit buffer, layout, i)
+    proof one_more_plane(old buffer, before, buffer, layout, i)
+  }
+}
+
+// The padding, and anything else in the buffer, is as it was.
+pub spec fn same_outside_planes(before: [u8], after: [u8], layout: Layout) -> Bool {
+  after.size == before.size and every at in 0..after.size {
+    after[at] == before[at] or any plane in layout.planes { plane.has_byte(at) }
+  }
+}
+
+// Every sample, in a border or not, is now the picture's nearest sample of the same component.
+pub spec fn is_filled(before: [u8], after: [u8], layout: Layout) -> Bool {
+  every i in 0..layout.planes.size { plane_is_filled(before, after, layout, i) }
+}
+
+spec fn plane_is_filled(before: [u8], after: [u8], layout: Layout, i: Int) -> Bool {
+  plane = layout.planes.get(i) else return false
+  every y in -plane.top..plane.rows + plane.bottom {
+    nearest = plane.bordered_row_in(before, max(0, min(y, plane.rows - 1)))
+    every component: Component {
+      if layout.format.channel(component).plane == i {
+        extends(nearest, plane.bordered_row_in(after, y), layout, component)
+      }
+    }
+  }
+}
+
+// The row has the edge row's samples of one component, with the picture's first and last repeated.
+spec fn extends(edge: [u8], row: [u8], layout: Layout, component: Component) -> Bool {
+  channel = layout.format.channel(component)
+  first = layout.planes[channel.plane].left + channel.first
+  last = first + (layout.width - 1) / layout.format.sampling_of(component).across * channel.step
+  row.size == edge.size and last < edge.size and every at in 0..row.size {
+    if at % channel.step == channel.first { row[at] == edge[max(first, min(at, last))] }
+  }
 }
 
 fn fill_plane(edit buffer: [u8], layout: Layout, i: Size) {
   proved require i < layout.planes.size and layout.size <= buffer.size
 
+  claim same_outside(old buffer, buffer, layout.planes[i])
+  claim plane_is_filled(old buffer, buffer, layout, i)
+
   plane = layout.planes[i]
-  for component in Component.all {
+  for done, component in Component.all {
+    invariant same_outside(old buffer, buffer, plane)
+    invariant sides_are_filled(old buffer, buffer, layout, i, done)
+
     channel = layout.format.channel(component)
     if channel.plane != i { continue }
     count = layout.width.ceil_div(layout.format.sampling_of(component).across)
@@ -27,8 +78,7 @@ fn fill_plane(edit buffer: [u8], layout: Layout, i: Size) {
   }
 
   // The sides are done, so whole rows bring the corners with them.
-  for y in -plane.top..0 { copy_row(edit buffer, plane, 0, y) }
-  for y in plane.rows..plane.rows + plane.bottom { copy_row(edit buffer, plane, plane.rows - 1, y) }
+  repeat_rows(edit buffer, plane)
 }
 
 // Fills the left and right borders of a channel that has `count` samples in each row.
@@ -36,29 +86,107 @@ fn fill_sides(edit buffer: [u8], plane: Plane, channel: Channel, count: Side) {
   proved require plane.end_byte() <= buffer.size
   proved require plane.left % channel.step == 0 and count * channel.step <= plane.row_size
 
+  spec start = plane.left + channel.first
+  spec end = start + (count - 1) * channel.step
+  claim same_outside(old buffer, buffer, plane)
+  claim every y in 0..plane.rows {
+    has_ends_repeated(
+      plane.bordered_row_in(old buffer, y),
+      plane.bordered_row_in(buffer, y),
+      channel,
+      start,
+      end,
+    )
+  }
+
   first = plane.left + channel.first
   last = first + (count - 1) * channel.step
   for y in 0..plane.rows {
+    invariant same_outside(old buffer, buffer, plane)
+    invariant every z in 0..plane.rows {
+      (was, now) = (plane.bordered_row_in(old buffer, z), plane.bordered_row_in(buffer, z))
+      if z < y { has_ends_repeated(was, now, channel, first, last) } else { now == was }
+    }
+
+    spec before = buffer
     repeat_ends(edit bordered_row(edit buffer, plane, y), channel, first, last)
+    proof other_rows_stay(before, buffer, plane, y)
   }
 }
 
 // Repeats the sample at `first` to the start of the row, and the one at `last` to its end.
 inline fn repeat_ends(edit row: [u8], channel: Channel, first: Size, last: Size) {
   proved require first <= last < row.size
+  proved require first % channel.step == channel.first and last % channel.step == channel.first
+
+  claim has_ends_repeated(old row, row, channel, first, last)
 
   (left, right) = (row[first], row[last])
-  for at in channel.first..first by channel.step { row[at] = left }
-  for at in last + channel.step..row.size by channel.step { row[at] = right }
+  var at = channel.first
+  while at < first {
+    invariant at <= first and at % channel.step == channel.first
+    invariant every j in 0..row.size {
+      row[j] == if j < at and j % channel.step == channel.first { left } else { (old row)[j] }
+    }
+
+    decreases first - at
+
+    row[at] = left
+    at += channel.step
+  }
+
+  spec half_done = row
+  at = last + channel.step
+  while at < row.size {
+    invariant at > last and at % channel.step == channel.first
+    invariant every j in 0..row.size {
+      row[j]
+        == if last < j < at and j % channel.step == channel.first { right } else { half_done[j] }
+    }
+
+    decreases row.size + channel.step - at
+
+    row[at] = right
+    at += channel.step
+  }
+}
+
+// Repeats the picture's first row in the top border, and its last row in the bottom one.
+fn repeat_rows(edit buffer: [u8], plane: Plane) {
+  proved require plane.end_byte() <= buffer.size and plane.rows >= 1
+
+  claim same_outside(old buffer, buffer, plane)
+  claim rows_are_repeated(old buffer, buffer, plane, plane.rows + plane.bottom)
+
+  for y in -plane.top..0 {
+    invariant same_outside(old buffer, buffer, plane)
+    invariant rows_are_repeated(old buffer, buffer, plane, y)
+
+    copy_row(edit buffer, plane, 0, y)
+  }
+
+  for y in plane.rows..plane.rows + plane.bottom {
+    invariant same_outside(old buffer, buffer, plane)
+    invariant rows_are_repeated(old buffer, buffer, plane, y)
+
+    copy_row(edit buffer, plane, plane.rows - 1, y)
+  }
 }
 
 inline fn copy_row(edit buffer: [u8], plane: Plane, from: Int, to: Int) {
   proved require plane.end_byte() <= buffer.size
   proved require 0 <= from < plane.rows and -plane.top <= to < plane.rows + plane.bottom
 
+  claim same_outside(old buffer, buffer, plane)
+  claim every y in -plane.top..plane.rows + plane.bottom {
+    plane.bordered_row_in(buffer, y)
+      == plane.bordered_row_in(old buffer, if y == to { from } else { y })
+  }
+
   buffer.copy_items(
     plane.row_start(from) - plane.left,
     plane.row_start(to) - plane.left,
     plane.bordered_size(),
   )
+  proof other_rows_stay(old buffer, buffer, plane, to)
 }

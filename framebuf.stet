@@ -79,6 +79,8 @@ pub fn repack(source: [u8], source_layout: Layout, edit target: [u8], target_lay
 pub fn fill_borders(edit buffer: [u8], frame: Layout) fails ShortBuffer {
   claim fails == (buffer.size < frame.size)
   claim if fails { buffer == old buffer }
+  claim borders.same_outside_planes(old buffer, buffer, frame)
+  claim if succeeds { borders.is_filled(old buffer, buffer, frame) }
 
   borders.fill(edit buffer, frame)
 }

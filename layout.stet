@@ -70,6 +70,17 @@ internal spec fn Plane.row_in(self, buffer: [u8], y: Int) -> [u8] {
   }
 }
 
+// A row with its left and right borders.
+pub spec fn Plane.bordered_row_in(self, buffer: [u8], y: Int) -> [u8] {
+  (start, end) = (@at(-@left, y), @at(@row_size + @right, y))
+  if 0 <= start and end <= buffer.size { buffer[start..end] } else { [] }
+}
+
+// Whether a byte is in the plane's picture or its borders, and not in padding.
+pub spec fn Plane.has_byte(self, at: Int) -> Bool {
+  any y in -@top..@rows + @bottom { @at(-@left, y) <= at < @at(@row_size + @right, y) }
+}
+
 // Returns where a row of the picture starts, or where it would if it's one of the border's.
 pub fn Plane.row_start(self, y: Int) -> Int {
   require -@top <= y < @rows + @bottom
