@@ -1,7 +1,8 @@
 // Rules that take more than one call to state. They call what a user of the package calls.
 
+import ./borders { is_filled }
 import ./format { bytes_in_row, keeps_color, rows_in_plane }
-import ./framebuf { Component, Layout, Plane, Rect, bordered_row, repack, row }
+import ./framebuf { Component, Layout, Plane, Rect, bordered_row, fill_borders, repack, row }
 import ./layout { allows_crop, rows_are_apart }
 
 // A row is the bytes that its plane says, and writing it changes no others.
@@ -137,4 +138,61 @@ proof fn misses_the_crop(
     prove left + plane.row_size <= whole.planes[i].row_size and top + r < whole.planes[i].rows
     if (i, top + r) != (j, z) { rows_are_apart(whole, i, top + r, j, z) }
   }
+}
+
+// A filter that reads up to a border's width past the picture finds the nearest pixel there, and
+// the picture itself is unchanged.
+pub fn borders_repeat_the_edge(edit buffer: [u8], layout: Layout) {
+  claim every component: Component {
+    every x in -layout.border.left..layout.width + layout.border.right {
+      every y in -layout.border.top..layout.height + layout.border.bottom {
+        if succeeds { repeats_nearest(old buffer, buffer, layout, component, x, y) }
+      }
+    }
+  } by {
+    if succeeds {
+      finds_the_nearest(old buffer, buffer, layout, component, x, y)
+    }
+  }
+
+  fill_borders(edit buffer, layout)
+}
+
+spec fn repeats_nearest(
+  before: [u8],
+  after: [u8],
+  layout: Layout,
+  component: Component,
+  x: Int,
+  y: Int,
+) -> Bool {
+  nearest =
+    layout.at(component, max(0, min(x, layout.width - 1)), max(0, min(y, layout.height - 1)))
+  after.get(layout.at(component, x, y)) is some(byte) and before.get(nearest) == byte
+}
+
+proof fn finds_the_nearest(
+  before: [u8],
+  after: [u8],
+  layout: Layout,
+  component: Component,
+  x: Int,
+  y: Int,
+) {
+  require layout.size <= before.size, after.size == before.size, is_filled(before, after, layout)
+  require -layout.border.left <= x < layout.width + layout.border.right
+  require -layout.border.top <= y < layout.height + layout.border.bottom
+
+  claim repeats_nearest(before, after, layout, component, x, y)
+
+  (channel, sampling) = (layout.format.channel(component), layout.format.sampling_of(component))
+  plane = layout.planes[channel.plane]
+  (near_x, near_y) = (max(0, min(x, layout.width - 1)), max(0, min(y, layout.height - 1)))
+  at = plane.left + channel.first + x.floor_div(sampling.across) * channel.step
+  near_at = plane.left + channel.first + near_x.floor_div(sampling.across) * channel.step
+  (z, near_z) = (y.floor_div(sampling.down), near_y.floor_div(sampling.down))
+  prove -plane.top <= z < plane.rows + plane.bottom and near_z == max(0, min(z, plane.rows - 1))
+  prove 0 <= at < plane.bordered_size() and 0 <= near_at < plane.bordered_size()
+  prove at % channel.step == channel.first
+  prove plane.bordered_row_in(after, z)[at] == plane.bordered_row_in(before, near_z)[near_at]
 }
