@@ -172,7 +172,7 @@ fn Picture.plane_row(
   @color_row(y, @layout.format.channel(component), target.sampling, edit out)
 }
 
-fn Picture.brightness_row(self, y: Int, edit out: [u8]) {
+inline fn Picture.brightness_row(self, y: Int, edit out: [u8]) {
   proved require 0 <= y < @layout.height and out.size == @layout.width
 
   claim every x, byte in out { byte == @layout.sample(@buffer, :y, x, y) }

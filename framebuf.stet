@@ -60,6 +60,7 @@ pub fn bordered_row(buffer: [u8], plane: Plane, y: Int) -> edit [u8] {
 // target's borders and padding are left as they were.
 pub fn repack(source: [u8], source_layout: Layout, edit target: [u8], target_layout: Layout)
     fails SizeMismatch | ShortBuffer {
+  claim terminates
   claim fails
     == (source_layout.width != target_layout.width
       or source_layout.height != target_layout.height
@@ -77,6 +78,7 @@ pub fn repack(source: [u8], source_layout: Layout, edit target: [u8], target_lay
 // Fills the borders by repeating the picture's edges. A stage that reads its borders calls this
 // first, since the stage before it may have changed the picture.
 pub fn fill_borders(edit buffer: [u8], frame: Layout) fails ShortBuffer {
+  claim terminates
   claim fails == (buffer.size < frame.size)
   claim if fails { buffer == old buffer }
   claim borders.same_outside_planes(old buffer, buffer, frame)

@@ -35,6 +35,7 @@ Unusable is Shown {
 // Finds layouts that need the fewest copies. If several plans do, it takes one that keeps the color
 // detail of the first stage's favorite format, or as much of it as any of them can.
 pub fn Plan.new(stages: [Stage], width: Side, height: Side) -> Plan fails Unusable {
+  claim terminates
   claim if succeeds {
     result.stage_count == stages.size
       and every stretch in result.stretches { serves(stretch, stages, width, height) }
@@ -98,6 +99,7 @@ pub fn Plan.loses_color(self) -> Bool {
 pub fn Plan.layout_for(self, stage: Size) -> read Layout {
   require stage < @stage_count
 
+  claim terminates
   claim any stretch in @stretches {
     stretch.start <= stage < stretch.end and stretch.layout == result
   }
@@ -186,6 +188,10 @@ fn longest_stretch(stages: [Stage], start: Size, width: Side, height: Side) -> S
   claim if result is some(stretch) {
     stretch.start == start and serves(stretch, stages, width, height)
   }
+
+  // This follows from the claim above. It's short enough for a package's users to be shown, without
+  // running the prover, that `divide` ends.
+  claim if result is some(stretch) { stretch.end > start }
 
   claim if end_of(result, start) < stages.size {
     cannot_share(stages, start, end_of(result, start) + 1, width, height)
