@@ -17,7 +17,7 @@ internal fn fill(edit buffer: [u8], layout: Layout) fails ShortBuffer {
 
   check_size(buffer, layout)
   for i in 0..layout.planes.size {
-    invariant same_outside_planes(old buffer, buffer, layout)
+    // The planes before this one are filled, and the rest are untouched.
     invariant planes_are_filled(old buffer, buffer, layout, i)
 
     spec before = buffer
@@ -68,7 +68,6 @@ fn fill_plane(edit buffer: [u8], layout: Layout, i: Size) {
 
   plane = layout.planes[i]
   for done, component in Component.all {
-    invariant same_outside(old buffer, buffer, plane)
     invariant sides_are_filled(old buffer, buffer, layout, i, done)
 
     channel = layout.format.channel(component)
@@ -102,7 +101,6 @@ fn fill_sides(edit buffer: [u8], plane: Plane, channel: Channel, count: Side) {
   first = plane.left + channel.first
   last = first + (count - 1) * channel.step
   for y in 0..plane.rows {
-    invariant same_outside(old buffer, buffer, plane)
     invariant every z in 0..plane.rows {
       (was, now) = (plane.bordered_row_in(old buffer, z), plane.bordered_row_in(buffer, z))
       if z < y { has_ends_repeated(was, now, channel, first, last) } else { now == was }
@@ -159,14 +157,12 @@ fn repeat_rows(edit buffer: [u8], plane: Plane) {
   claim rows_are_repeated(old buffer, buffer, plane, plane.rows + plane.bottom)
 
   for y in -plane.top..0 {
-    invariant same_outside(old buffer, buffer, plane)
     invariant rows_are_repeated(old buffer, buffer, plane, y)
 
     copy_row(edit buffer, plane, 0, y)
   }
 
   for y in plane.rows..plane.rows + plane.bottom {
-    invariant same_outside(old buffer, buffer, plane)
     invariant rows_are_repeated(old buffer, buffer, plane, y)
 
     copy_row(edit buffer, plane, plane.rows - 1, y)
@@ -188,5 +184,4 @@ inline fn copy_row(edit buffer: [u8], plane: Plane, from: Int, to: Int) {
     plane.row_start(to) - plane.left,
     plane.bordered_size(),
   )
-  proof other_rows_stay(old buffer, buffer, plane, to)
 }

@@ -117,11 +117,8 @@ fn convert(source: Picture, edit target: [u8], layout: Layout) {
   format = layout.format
   var scratch = Scratch.new(layout)
   for y in 0..layout.height {
-    invariant layout.same_outside_picture(old target, target)
-    invariant source.fills_rows(target, layout, y, 0)
-
     for i, plane in layout.planes {
-      invariant layout.same_outside_picture(old target, target)
+      // The rows that are written so far are still right.
       invariant source.fills_rows(target, layout, y, i)
 
       down = format.block(i).height

@@ -1,4 +1,6 @@
-// Rules that take more than one call to state. They call what a user of the package calls.
+// Rules that take more than one call to state, or that say what a call must never do. They call
+// what a user of the package calls. Nothing runs them, and `stet prove` proves them for all
+// arguments.
 
 import ./borders { is_filled }
 import ./format { bytes_in_row, keeps_color, rows_in_plane }

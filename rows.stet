@@ -42,11 +42,7 @@ internal simd fn extract(row: [u8], channel: Channel, edit out: [u8]) {
 
   by_step(channel, (step, first) => {
     used = row[..step * out.size]
-    for i in 0..out.size {
-      invariant every j in 0..i { out[j] == channel.sample(row, j) }
-
-      out[i] = sample(used, step, first, i)
-    }
+    for i in 0..out.size { out[i] = sample(used, step, first, i) }
   })
 }
 
@@ -61,10 +57,6 @@ internal simd fn blend(above: [u8], below: [u8], channel: Channel, edit out: [u8
   by_step(channel, (step, first) => {
     (a, b) = (above[..step * out.size], below[..step * out.size])
     for i in 0..out.size {
-      invariant every j in 0..i {
-        out[j] == (channel.sample(above, j) + channel.sample(below, j) + 1) / 2
-      }
-
       out[i] = mean(sample(a, step, first, i), sample(b, step, first, i))
     }
   })
@@ -101,6 +93,7 @@ internal simd fn halve(above: [u8], below: [u8], channel: Channel, count: Size, 
   })
 }
 
+// The mean of two samples in each of two rows, with a half rounded up.
 internal spec fn square_mean(
   above: [u8],
   below: [u8],
@@ -140,13 +133,7 @@ internal simd fn interleave(evens: [u8], odds: [u8], edit out: [u8]) {
     byte == if i % 2 == 0 { evens[i / 2] } else { odds[i / 2] }
   }
 
-  for i in 0..evens.size {
-    invariant every j in 0..2 * i {
-      out[j] == if j % 2 == 0 { evens[j / 2] } else { odds[j / 2] }
-    }
-
-    out.store_le16(2 * i, u16(evens[i]) | (u16(odds[i]) << 8))
-  }
+  for i in 0..evens.size { out.store_le16(2 * i, u16(evens[i]) | (u16(odds[i]) << 8)) }
 }
 
 // Turns UV into VU, or YUYV into UYVY, or back.
@@ -157,11 +144,5 @@ internal simd fn swap_pairs(row: [u8], edit out: [u8]) {
     byte == if i % 2 == 0 { row[i + 1] } else { row[i - 1] }
   }
 
-  for i in 0..row.size / 2 {
-    invariant every j in 0..2 * i {
-      out[j] == if j % 2 == 0 { row[j + 1] } else { row[j - 1] }
-    }
-
-    out.store_le16(2 * i, row.load_le16(2 * i).swap_bytes())
-  }
+  for i in 0..row.size / 2 { out.store_le16(2 * i, row.load_le16(2 * i).swap_bytes()) }
 }

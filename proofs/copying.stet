@@ -87,6 +87,7 @@ proof fn one_more_row(source: Picture, before: [u8], after: [u8], layout: Layout
   }
 }
 
+// Once every row is filled, each pixel can be found in one of them.
 proof fn rows_make_a_copy(source: Picture, target: [u8], layout: Layout) {
   require layout.width == source.layout.width, layout.height == source.layout.height
   require layout.size <= target.size, source.fills_rows(target, layout, layout.height, 0)
@@ -147,6 +148,7 @@ proof fn is_in_its_row(buffer: [u8], layout: Layout, component: Component, x: In
     .sample(row_of(layout, buffer, component, y), x / layout.format.sampling_of(component).across)
 }
 
+// Each of the ways to resample a row gives the mean that `is_copy` asks for.
 proof fn resampled_is_merged(
   source: Picture,
   component: Component,
