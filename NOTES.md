@@ -12,6 +12,8 @@
 4. A crop that would split a shared color sample is refused, and every other crop inside the picture is allowed.
 5. A copy delivers the same picture: brightness exactly, and color exactly unless the new arrangement has fewer color samples.
 6. A copy writes only the picture that it was asked to write, and a refused one writes nothing.
+7. Filling borders gives each of their samples the picture's nearest one, and changes no pixel and no padding.
+8. No call panics or runs forever, given arguments in range.
 
 ## Other rules
 - Among plans with the fewest copies, one is chosen that keeps the color detail of the first stage's favorite format, or as much of it as any can. After that each stretch is as long as possible, in the format that its first stage lists first.
@@ -21,5 +23,6 @@
 - A border is rounded up to whole color samples in a plane that has color.
 - The last color sample of an odd side belongs to one pixel, so a crop may end there.
 - A copy to fewer color samples takes their mean, with a half rounded up. A copy to more repeats them.
-- A packed row of odd width has one spare Y, which a copy sets to the last pixel's.
+- A packed row of odd width has one spare Y, which a copy or `fill_borders` sets to the last pixel's.
+- If several stages can't take the picture, the first is named.
 - A pipeline with no stages has no stretches and no copies.

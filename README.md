@@ -69,20 +69,39 @@ The buffers are yours, and any with at least `layout.size` bytes will do. **Offs
 On one core of a recent Xeon, a copy of a 1080p frame takes about 0.25 ms from YUYV to NV12, where a plain block copy of the result takes 0.22 ms. The slowest pair of formats takes about 0.8 ms. Planning 100,000 stages takes 30 ms. To measure yours, build bench/main.stet with `stet build bench/main.stet -o tmp/bench`, and run that.
 
 ## What's proved
-- A plan gives every stage a layout that meets all of its demands, and `can_use` says exactly whether a layout does.
-- No other choice of layouts needs fewer copies, whatever their formats, strides, offsets and borders. A pipeline is refused only if the stage that's named can use no layout at all.
-- In every layout, including a crop's, the rows and their borders are inside the buffer, and no two share a byte.
-- A crop is allowed exactly when it has pixels, is inside the picture, and has no edge between two pixels that share a color sample.
-- A copy is refused exactly when the pictures' sizes differ or a buffer is too short, and then it writes nothing.
-- Planning, cropping and making a view can't overflow or panic, given arguments in range.
+These hold for every format, size and layout. They're claimed on the functions that you import, or in proved.stet, which calls those.
 
-Those proofs take the table of formats as given: which planes each has, and which pixels share a sample.
+**Plans**
+- A plan gives every stage a layout that meets all of its demands, and `can_use` says exactly whether a layout does.
+- `copies()` counts every change of layout from one stage to the next, and no other layouts need fewer, whatever their formats, strides, offsets and borders. Like every layout here, those have their planes one after another.
+- A pipeline is refused only if some stage can use no layout at all, and `Unusable` has such a stage's index and name.
+- `loses_color()` is true exactly when some stretch has fewer color samples than the one before it.
+
+**Layouts, views and crops**
+- In every layout, including a crop's, the rows and their borders are inside the buffer, and no two share a byte.
+- A view's `row(y)` and `bordered_row(y)` are the bytes of row y. So are `framebuf.row` and `framebuf.bordered_row`, and writing one changes no other byte.
+- `sample_offset` is in the pixel's row of the component's plane, and goes from left to right. Two calls give the same byte exactly when they name the same sample.
+- A crop is allowed exactly when it has pixels, is inside the picture, and has no edge between two pixels that share a color sample. Each of its pixels is the one that was asked for.
+
+**Copies and borders**
+- A copy is refused exactly when the pictures' sizes differ or a buffer is too short, and then it writes nothing.
+- Otherwise every pixel keeps its brightness, and keeps its color unless the target has fewer color samples. Then it gets the mean of the pixels that share its sample, with a half rounded up.
+- A copy changes no byte outside the picture's rows. A copy into a crop changes no pixel outside the crop.
+- `fill_borders` is refused exactly when the buffer is too short, and then it writes nothing. Otherwise each sample in a border becomes the picture's nearest one, and the picture's pixels and the padding stay as they were.
+
+**Panics.** Nothing in the package can panic or overflow, given arguments in range. Planning, copying and filling always end. Running out of memory isn't covered, and a copy allocates a few rows of scratch space on each call.
+
+The proofs take format.stet's description of the formats as given: how many planes each has, how large they are, which bytes hold Y, U and V, and which pixels share a sample. They show that those facts agree with each other, but not that NV21, say, means what your camera means by it.
 
 ## What's only tested
-- The table of formats, against sizes and byte orders that were written out by hand.
-- That a crop's pixels are the ones that were asked for, for every crop of a small picture in every format.
-- What a copy writes, and that it writes nothing else, against a version that goes a sample at a time, for every pair of formats.
-- What `fill_borders` writes.
-- Which plan is chosen among those with the fewest copies, and what `copies()` and `loses_color()` report.
+- That description of the formats, against sizes and byte orders that were written out by hand.
+- Which plan is chosen among those with the fewest copies, that its strides, borders and alignment are no larger than they need be, and that `Unusable` names the first stage at fault. Those are compared with a slow model.
+- That a layout's offsets and `size` waste no space, as in `Layout.tight`, against sizes that were worked out by hand.
+- Which reason a refused crop or copy gives, and the numbers and words in a failure.
 
-The indexes in `repack` and `fill_borders` that aren't proved are checked at run time. So are a row's number, and the size of a buffer that's given to `framebuf.row` or `framebuf.bordered_row`.
+Copies and borders are also compared with plain versions that go a sample at a time, and test/large.stet runs the widest and tallest pictures through a real build.
+
+## What's checked at run time
+An argument that's out of range panics, before anything is written. That means a side, border, alignment or stride, the number of a stage, plane or row, a pixel given to `sample_offset`, or a buffer that's too short for the row that `framebuf.row` or `framebuf.bordered_row` is asked for.
+
+Nothing checks a buffer's address, or that you pass a buffer with the layout that it was written in.
