@@ -104,14 +104,7 @@ pub fn Plan.layout_for(self, stage: Size) -> read Layout {
     stretch.start <= stage < stretch.end and stretch.layout == result
   }
 
-  var at = 0
-  while @stretches[at].end <= stage {
-    decreases @stretches.size - at
-
-    at += 1
-  }
-
-  @stretches[at].layout
+  @stretches[@stretches.partition_point(stretch => stretch.end <= stage)].layout
 }
 
 // Checks that a crop could be made at every stage.
