@@ -105,6 +105,16 @@ test "a crop for the whole pipeline has to suit every stretch" {
   expect plan.check_crop(Rect { x: 2, y: 1, width: 8, height: 8 }) fails :splits_color
 }
 
+test "a pipeline with no stages still refuses a crop that's empty or outside the picture" {
+  plan = Plan([], 64, 48)
+  expect plan.check_crop(Rect { x: 0, y: 0, width: 64, height: 49 }) fails :outside_picture
+  expect plan.check_crop(Rect { x: -2, y: 0, width: 8, height: 8 }) fails :outside_picture
+  expect plan.check_crop(Rect { x: 2, y: 2, width: 0, height: 8 }) fails :empty
+
+  // It has no format, so there's no color sample to split.
+  expect plan.check_crop(Rect { x: 1, y: 1, width: 63, height: 47 }) succeeds
+}
+
 // The model tries every stride for each plane, and every way of cutting the pipeline.
 
 // The bytes in each plane's row that cover this many pixels.
