@@ -4,7 +4,9 @@
 
 import ./borders { is_filled }
 import ./format { bytes_in_row, keeps_color, rows_in_plane }
-import ./framebuf { Component, Layout, Plane, Rect, bordered_row, fill_borders, repack, row }
+import ./framebuf {
+  Component, Layout, Plan, Plane, Rect, Side, Stage, bordered_row, fill_borders, repack, row,
+}
 import ./layout { allows_crop, rows_are_apart }
 
 // A row is the bytes that its plane says, and writing it changes no others.
@@ -62,6 +64,15 @@ pub proof fn samples_are_in_order(layout: Layout, component: Component, x: Int, 
   require 0 < x < layout.width, 0 <= y < layout.height
 
   claim layout.sample_offset(component, x - 1, y) <= layout.sample_offset(component, x, y)
+}
+
+// Whatever the stages, a crop that their plan allows has pixels, and all are in the picture.
+pub fn planned_crop_is_in_the_picture(stages: [Stage], width: Side, height: Side, rect: Rect) {
+  claim if succeeds {
+    0 <= rect.x < rect.x + rect.width <= width and 0 <= rect.y < rect.y + rect.height <= height
+  }
+
+  Plan(stages, width, height).check_crop(rect)
 }
 
 // A copy never changes brightness, and never changes color unless the target has less room for it.
