@@ -25,4 +25,4 @@
 - A copy to fewer color samples takes their mean, with a half rounded up. A copy to more repeats them.
 - A packed row of odd width has one spare Y, which a copy or `fill_borders` sets to the last pixel's.
 - If several stages can't take the picture, the first is named.
-- A pipeline with no stages has no stretches and no copies.
+- A pipeline with no stages has no stretches and no copies, and allows any crop that has pixels and is inside the picture.

@@ -20,15 +20,19 @@ CropError is Shown {
 pub fn Layout.check_crop(self, rect: Rect) fails CropError {
   claim succeeds == allows_crop(self, rect)
 
-  if rect.width < 1 or rect.height < 1 { fail :empty }
-  if rect.x < 0 or rect.x > @width - rect.width or rect.y < 0 or rect.y > @height - rect.height {
-    fail :outside_picture
-  }
-
+  rect.check_inside(@width, @height)
   if not is_whole(rect.x, rect.width, @width, @format.sampling.across)
       or not is_whole(rect.y, rect.height, @height, @format.sampling.down) {
     fail :splits_color
   }
+}
+
+// The part of a crop's check that's the same in every format.
+internal fn Rect.check_inside(self, width: Side, height: Side) fails CropError {
+  claim succeeds == @is_inside(width, height)
+
+  if @width < 1 or @height < 1 { fail :empty }
+  if @x < 0 or @x > width - @width or @y < 0 or @y > height - @height { fail :outside_picture }
 }
 
 // Whether a run of pixels has all of those that share its color samples. The last sample of an odd
@@ -126,12 +130,16 @@ spec fn is_within(inner: Plane, outer: Plane) -> Bool {
 // color sample.
 pub spec fn allows_crop(layout: Layout, rect: Rect) -> Bool {
   sampling = layout.format.sampling
-  0 <= rect.x < rect.x + rect.width <= layout.width
-    and 0 <= rect.y < rect.y + rect.height <= layout.height
+  rect.is_inside(layout.width, layout.height)
     and not shares_with_previous(rect.x, layout.width, sampling.across)
     and not shares_with_previous(rect.x + rect.width, layout.width, sampling.across)
     and not shares_with_previous(rect.y, layout.height, sampling.down)
     and not shares_with_previous(rect.y + rect.height, layout.height, sampling.down)
+}
+
+// The rectangle has pixels, and they're all in a picture of this size.
+pub spec fn Rect.is_inside(self, width: Side, height: Side) -> Bool {
+  0 <= @x < @x + @width <= width and 0 <= @y < @y + @height <= height
 }
 
 spec fn shares_with_previous(pixel: Int, side: Side, sharing: Sharing) -> Bool {

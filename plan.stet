@@ -20,7 +20,12 @@ pub type Stretch {
 }
 
 // The stretches are in the pipeline's order, with one copy between each and the next.
-pub type Plan { pub readonly stage_count: Size, pub readonly stretches: List<Stretch> }
+pub type Plan {
+  pub readonly width: Side,
+  pub readonly height: Side,
+  pub readonly stage_count: Size,
+  pub readonly stretches: List<Stretch>,
+}
   claim cover(@stretches, @stage_count)
 
 // A stage that couldn't take the picture even with a buffer to itself.
@@ -37,7 +42,9 @@ Unusable is Shown {
 pub fn Plan.new(stages: [Stage], width: Side, height: Side) -> Plan fails Unusable {
   claim terminates
   claim if succeeds {
-    result.stage_count == stages.size
+    result.width == width
+      and result.height == height
+      and result.stage_count == stages.size
       and every stretch in result.stretches { serves(stretch, stages, width, height) }
   }
 
@@ -61,10 +68,12 @@ pub fn Plan.new(stages: [Stage], width: Side, height: Side) -> Plan fails Unusab
 
     // This fails if some stage can't keep that much detail, and then we try for less.
     finer = divide(stages.map(stage => stage.keeping(detail)), width, height) catch _ { continue }
-    if finer.size == stretches.size { return Plan { stage_count: stages.size, stretches: finer } }
+    if finer.size == stretches.size {
+      return Plan { width, height, stage_count: stages.size, stretches: finer }
+    }
   }
 
-  Plan { stage_count: stages.size, stretches }
+  Plan { width, height, stage_count: stages.size, stretches }
 }
 
 // Returns the number of copies that each frame goes through.
@@ -107,10 +116,13 @@ pub fn Plan.layout_for(self, stage: Size) -> read Layout {
   @stretches[@stretches.partition_point(stretch => stretch.end <= stage)].layout
 }
 
-// Checks that a crop could be made at every stage.
+// Checks that a crop is inside the picture, and could be made at every stage.
 pub fn Plan.check_crop(self, rect: Rect) fails CropError {
-  claim succeeds == every stretch in @stretches { allows_crop(stretch.layout, rect) }
+  claim succeeds
+    == (rect.is_inside(@width, @height)
+      and every stretch in @stretches { allows_crop(stretch.layout, rect) })
 
+  rect.check_inside(@width, @height)
   for stretch in @stretches { stretch.layout.check_crop(rect) }
 }
 
