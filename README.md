@@ -79,9 +79,11 @@ These hold for every format, size and layout. They're claimed on the functions t
 
 **Layouts, views and crops**
 - In every layout, including a crop's, the rows and their borders are inside the buffer, and no two share a byte.
+- `Layout.tight` has the format and size that you asked for, and no padding. `new_buffer()` has `layout.size` zeros.
 - A view's `row(y)` and `bordered_row(y)` are the bytes of row y. So are `framebuf.row` and `framebuf.bordered_row`, and writing one changes no other byte.
 - `sample_offset` is in the pixel's row of the component's plane, and goes from left to right. Two calls give the same byte exactly when they name the same sample.
 - A crop is allowed exactly when it has pixels, is inside the picture, and has no edge between two pixels that share a color sample. Each of its pixels is the one that was asked for.
+- A plan allows a crop exactly when it has pixels, is inside the picture, and is allowed by every stretch's layout.
 
 **Copies and borders**
 - A copy is refused exactly when the pictures' sizes differ or a buffer is too short, and then it writes nothing.
@@ -96,7 +98,7 @@ The proofs take format.stet's description of the formats as given: how many plan
 ## What's only tested
 - That description of the formats, against sizes and byte orders that were written out by hand.
 - Which plan is chosen among those with the fewest copies, that its strides, borders and alignment are no larger than they need be, and that `Unusable` names the first stage at fault. Those are compared with a slow model.
-- That a layout's offsets and `size` waste no space, as in `Layout.tight`, against sizes that were worked out by hand.
+- That a plan's layouts waste no space between or after their planes, against sizes that were worked out by hand.
 - Which reason a refused crop or copy gives, and the numbers and words in a failure.
 
 Copies and borders are also compared with plain versions that go a sample at a time, and test/large.stet runs the widest and tallest pictures through a real build.

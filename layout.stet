@@ -144,8 +144,21 @@ pub spec fn Layout.holds(self, format: Format, width: Side, height: Side) -> Boo
   @format == format and @width == width and @height == height
 }
 
+// Where the first `count` planes end, if the last row has a whole stride.
+pub spec fn end_of_planes(planes: [Plane], count: Int) -> Int {
+  last = planes.get(count - 1) else return 0
+  last.at(0, last.rows + last.bottom)
+}
+
 // Returns the layout with no padding, which is how a raw video file holds a frame.
 pub fn Layout.tight(format: Format, width: Side, height: Side) -> Layout {
+  claim result.holds(format, width, height) and result.border == Border {}
+  claim every i, plane in result.planes {
+    plane.stride == plane.row_size and plane.offset == end_of_planes(result.planes, i)
+  }
+
+  claim result.size == end_of_planes(result.planes, result.planes.size)
+
   Layout.padded(format, width, height, Border {}, 1)
 }
 
@@ -197,7 +210,11 @@ pub spec fn Layout.same_outside_picture(self, before: [u8], after: [u8]) -> Bool
 }
 
 // Allocates a buffer of zeros. A buffer from anywhere else will do too, if it has `size` bytes.
-pub fn Layout.new_buffer(self) -> List<u8> { List.filled(@size, u8(0)) }
+pub fn Layout.new_buffer(self) -> List<u8> {
+  claim result.size == @size and every byte in result { byte == 0 }
+
+  List.filled(@size, u8(0))
+}
 
 // Returns the least stride that's a multiple of the alignment and has room for a row and its
 // borders. The left border isn't rounded up by itself, since it can lie in the padding of the row
@@ -225,6 +242,13 @@ internal fn Layout.padded(
     plane.offset % alignment == 0
       and plane.stride == least_stride(format.block(i), width, border, alignment)
   }
+
+  // Less than one unit of alignment is left before each plane.
+  claim every i, plane in result.planes {
+    0 <= plane.first_byte() - end_of_planes(result.planes, i) < alignment
+  }
+
+  claim result.size == end_of_planes(result.planes, result.planes.size)
 
   var planes = List<Plane>(), size = 0
   for i in 0..format.plane_count() {

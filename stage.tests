@@ -13,6 +13,10 @@ test "demands combine into the least that serves everyone" {
   expect joined([a, b]) == Demands { alignment: 96, border, max_stride: 4096 }
 }
 
+test "a stage that states only its formats can use even the longest stride" {
+  expect plain.can_use(Layout.padded(:nv12, 2, 2, Border {}, stride_limit))
+}
+
 test "alignments whose common multiple is too large for any stride don't combine" {
   a = Stage { ..plain, row_alignment: stride_limit }
   expect joined([a, a]) is not none
