@@ -18,6 +18,7 @@ fn main() {
   (camera, display) = (plan.layout_for(0), plan.layout_for(2))
   Console.print("{plan.copies()} copy, to a stride of {display.planes[0].stride}")  // 1 and 1536
 
+  // These buffers can be at any address. For a device, see "Offsets are aligned" below.
   var captured = camera.new_buffer(), shown = display.new_buffer()
   framebuf.row(edit captured, camera.planes[0], 2).fill(200)
   framebuf.repack(captured, camera, edit shown, display)
@@ -65,6 +66,8 @@ A sample is one byte. A side has 1 to 65,536 pixels, as in AV1 and VP9, and a bo
 
 The buffers are yours, and any with at least `layout.size` bytes will do. **Offsets are aligned from the buffer's start.** If a device needs aligned addresses, get its buffer from an allocator that can place it at a multiple of the stretch's `buffer_alignment`. `new_buffer()` doesn't promise that.
 
+**Each plane has its own stride.** A color plane's can't be worked out from the brightness plane's, even in NV12, so give a device every plane's `offset` and `stride`.
+
 ## Speed
 On one core of a recent Xeon, a copy of a 1080p frame takes about 0.25 ms from YUYV to NV12, where a plain block copy of the result takes 0.22 ms. The slowest pair of formats takes about 0.8 ms. Planning 100,000 stages takes 30 ms. To measure yours, build bench/main.stet with `stet build bench/main.stet -o tmp/bench`, and run that.
 
@@ -73,9 +76,11 @@ These hold for every format, size and layout. They're claimed on the functions t
 
 **Plans**
 - A plan gives every stage a layout that meets all of its demands, and `can_use` says exactly whether a layout does.
-- `copies()` counts every change of layout from one stage to the next, and no other layouts need fewer, whatever their formats, strides, offsets and borders. Like every layout here, those have their planes one after another.
+- `copies()` counts every change of layout from one stage to the next, and no other layouts need fewer changes.
 - A pipeline is refused only if some stage can use no layout at all, and `Unusable` has such a stage's index and name.
 - `loses_color()` is true exactly when some stretch has fewer color samples than the one before it.
+
+"Fewer" and "no layout" only cover layouts of this package's kind. Their planes lie one after another, each border is rounded up to whole color samples, and left and right borders never share bytes. A buffer that's arranged by hand can sometimes save a copy, or fit a stage that's refused here. NOTES.md has examples.
 
 **Layouts, views and crops**
 - In every layout, including a crop's, the rows and their borders are inside the buffer, and no two share a byte.

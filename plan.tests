@@ -5,6 +5,8 @@ fn outline(plan: Plan) -> List<(Int, Int, Format)> {
   plan.stretches.map(stretch => (Int(stretch.start), Int(stretch.end), stretch.layout.format))
 }
 
+fn strides(plan: Plan) -> List<Int> { plan.layout_for(0).planes.map(plane => Int(plane.stride)) }
+
 fn taking(accepts: [Format]) -> Stage { Stage { name: "stage", accepts } }
 
 const camera = Stage { name: "camera", accepts: [:yuyv, :nv12], row_alignment: 4 }
@@ -113,6 +115,35 @@ test "a pipeline with no stages still refuses a crop that's empty or outside the
 
   // It has no format, so there's no color sample to split.
   expect plan.check_crop(Rect { x: 1, y: 1, width: 63, height: 47 }) succeeds
+}
+
+// These five show today's answers to open questions in NOTES.md.
+
+test "one stage's left border and another's right border don't share bytes" {
+  left = Stage { ..taking([:nv12]), border: Border { left: 16 } }
+  right = Stage { ..taking([:nv12]), border: Border { right: 16 } }
+  expect Plan([left, Stage { ..right, max_stride: 1936 }], 1920, 1080).copies() == 1
+  expect Plan([left, Stage { ..right, max_stride: 1952 }], 1920, 1080).copies() == 0
+}
+
+test "a border after an odd width has color samples of its own" {
+  stage = Stage { ..taking([:nv12]), border: Border { right: 1 } }
+  expect Plan([Stage { ..stage, max_stride: 1920 }], 1919, 1080) fails Unusable { .. }
+  expect strides(Plan([stage], 1919, 1080)) == [1920, 1922]
+}
+
+test "a color plane's stride needn't follow from the brightness plane's" {
+  expect strides(Plan([Stage { ..taking([:i420]), row_alignment: 64 }], 800, 600))
+    == [832, 448, 448]
+}
+
+test "formats that differ only in the order of their planes cost a copy" {
+  expect Plan([taking([:i420]), taking([:yv12])], 1920, 1080).copies() == 1
+}
+
+test "memory is never worth an extra copy" {
+  stages = [4096, 1000].map(row_alignment => Stage { ..taking([:nv12]), row_alignment })
+  expect Plan(stages, 1920, 1080).layout_for(0).size == 829_440_000
 }
 
 // The model tries every stride for each plane, and every way of cutting the pipeline.
