@@ -10,8 +10,9 @@ internal fn least_common_multiple(a: Positive, b: Positive) -> Int {
 
   common = a.gcd(b)
   multiple = a / common * b
-  proof is_common_multiple(a, b, common, multiple)
 
+  // Both numbers divide it, and then it's shown to divide every other such number.
+  proof is_common_multiple(a, b, common, multiple)
   prove every n: Size {
     if n % a == 0 and n % b == 0 { n % multiple == 0 }
   } by {
@@ -42,6 +43,8 @@ proof fn is_least(a: Positive, b: Positive, common: Int, multiple: Int, other: I
   k = multiple / other
   has_larger_divisor(a, b, common, other, k)
   has_larger_divisor(b, a, common, other, k)
+
+  // A number that divides both also divides their greatest common divisor.
   larger: Positive = common * k
   prove common % larger == 0
   prove k == 1  // No common divisor is greater than the greatest.
