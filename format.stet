@@ -99,6 +99,27 @@ pub spec fn rows_in_plane(format: Format, plane: Int, pixels: Int) -> Int {
   if plane > 0 and format is :i420 | :yv12 | :nv12 | :nv21 { (pixels + 1) / 2 } else { pixels }
 }
 
+type Units = Int where 1 <= it <= 2
+
+// With one stride, each plane's is this many times one number, which is called the unit.
+internal fn Format.stride_units(self, plane: Size) -> Units {
+  match self {
+    :i420 | :yv12 | :i422 if plane == 0 => 2
+    :nv24 if plane > 0 => 2
+    else => 1
+  }
+}
+
+// What the claims mean by one stride. It mustn't use `stride_units`.
+pub spec fn is_color_stride(format: Format, brightness: Int, color: Int) -> Bool {
+  match format {
+    :i420 | :yv12 | :i422 => 2 * color == brightness
+    :nv12 | :nv21 | :nv16 | :i444 => color == brightness
+    :nv24 => color == 2 * brightness
+    :yuyv | :uyvy => true
+  }
+}
+
 pub type Component = y | u | v
 
 // Where a component's samples lie in each row of its plane: at byte `first`, and then at every

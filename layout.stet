@@ -216,16 +216,20 @@ pub fn Layout.new_buffer(self) -> List<u8> {
   List.filled(@size, u8(0))
 }
 
-// Returns the least stride that's a multiple of the alignment and has room for a row and its
-// borders. The left border isn't rounded up by itself, since it can lie in the padding of the row
-// above.
-internal fn least_stride(block: Block, width: Side, border: Border, alignment: Stride) -> Int {
-  used = block.bytes_for(border.left) + block.bytes_for(width) + block.bytes_for(border.right)
-  used.round_up(alignment)
+// Returns the bytes in a row and its borders. The left border isn't rounded up to an alignment by
+// itself, since it can lie in the padding of the row above.
+internal fn bordered_row_size(block: Block, width: Side, border: Border) -> Int {
+  block.bytes_for(border.left) + block.bytes_for(width) + block.bytes_for(border.right)
 }
 
-// Puts the planes one after another, each with its least stride. The first byte of the picture in
-// every row is at a multiple of the alignment.
+// Returns the least stride that's a multiple of the alignment and has room for a row and its
+// borders.
+fn least_stride(block: Block, width: Side, border: Border, alignment: Stride) -> Int {
+  bordered_row_size(block, width, border).round_up(alignment)
+}
+
+// Gives each plane its least stride. The first byte of the picture in every row is at a multiple of
+// the alignment.
 internal fn Layout.padded(
   format: Format,
   width: Side,
@@ -250,10 +254,47 @@ internal fn Layout.padded(
 
   claim result.size == end_of_planes(result.planes, result.planes.size)
 
+  var strides: Strides = [1; 3]
+  for i in 0..format.plane_count() {
+    strides[i] = least_stride(format.block(i), width, border, alignment)
+  }
+
+  Layout.with_strides(format, width, height, border, strides, alignment)
+}
+
+// A stride for each plane. Those past a format's last plane mean nothing.
+internal type Strides = [Stride; 3]
+
+// Puts the planes one after another, each with its first picture byte at a multiple of the
+// alignment.
+internal fn Layout.with_strides(
+  format: Format,
+  width: Side,
+  height: Side,
+  border: Border,
+  strides: Strides,
+  alignment: Stride,
+) -> Layout {
+  proved require every i in 0..format.plane_count() {
+    bordered_row_size(format.block(i), width, border) <= strides[i]
+  }
+
+  claim result.holds(format, width, height) and result.border == border
+  claim every i, plane in result.planes {
+    plane.offset % alignment == 0 and plane.stride == strides[i]
+  }
+
+  // Less than one unit of alignment is left before each plane.
+  claim every i, plane in result.planes {
+    0 <= plane.first_byte() - end_of_planes(result.planes, i) < alignment
+  }
+
+  claim result.size == end_of_planes(result.planes, result.planes.size)
+
   var planes = List<Plane>(), size = 0
   for i in 0..format.plane_count() {
     block = format.block(i)
-    stride = least_stride(block, width, border, alignment)
+    stride = strides[i]
     left = block.bytes_for(border.left)
     top = block.rows_for(border.top)
     plane = Plane {

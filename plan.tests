@@ -117,7 +117,7 @@ test "a pipeline with no stages still refuses a crop that's empty or outside the
   expect plan.check_crop(Rect { x: 1, y: 1, width: 63, height: 47 }) succeeds
 }
 
-// These five show today's answers to open questions in NOTES.md.
+// These five show rules in NOTES.md that can cost a copy or memory.
 
 test "one stage's left border and another's right border don't share bytes" {
   left = Stage { ..taking([:nv12]), border: Border { left: 16 } }

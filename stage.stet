@@ -1,7 +1,7 @@
 // What a stage demands of a buffer, and how the demands of several stages combine.
 
-import ./format { Format, Sampling }
-import ./layout { Border, Layout, Side, Stride, least_stride, stride_limit }
+import ./format { Format, Sampling, is_color_stride }
+import ./layout { Border, Layout, Side, Stride, Strides, bordered_row_size, stride_limit }
 import ./multiples { divides_in_turn, least_common_multiple }
 
 must not panic
@@ -16,17 +16,32 @@ pub data Stage {
   border: Border = Border {},
   // No plane's rows are more than this many bytes apart.
   max_stride: Stride = stride_limit,
+  // It's told the first plane's stride, and works out the color planes' from that.
+  one_stride: Bool = false,
 }
 
 // Whether the layout meets all of this stage's demands.
 pub fn Stage.can_use(self, layout: Layout) -> Bool {
   claim result == meets(layout, self)
 
-  @accepts.has(layout.format) and @border.fits_in(layout.border) and layout.planes.all(plane => {
+  if not @accepts.has(layout.format) or not @border.fits_in(layout.border) { return false }
+  if @one_stride and not follows_first_stride(layout) { return false }
+  layout.planes.all(plane => {
     plane.offset % @row_alignment == 0
       and plane.stride % @row_alignment == 0
       and plane.stride <= @max_stride
   })
+}
+
+fn follows_first_stride(layout: Layout) -> Bool {
+  claim result == has_one_stride(layout)
+
+  unit = layout.planes[0].stride / layout.format.stride_units(0)
+  for i, plane in layout.planes {
+    if plane.stride != unit * layout.format.stride_units(i) { return false }
+  }
+
+  true
 }
 
 // Returns the stage without its formats that have less color detail than this.
@@ -44,6 +59,7 @@ pub spec fn meets(layout: Layout, stage: Stage) -> Bool {
   stage.accepts.has(layout.format)
     and has_room(layout, stage.border, stage.max_stride)
     and is_aligned(layout, stage.row_alignment)
+    and if stage.one_stride { has_one_stride(layout) }
 }
 
 spec fn has_room(layout: Layout, border: Border, max_stride: Int) -> Bool {
@@ -60,15 +76,24 @@ spec fn is_aligned(layout: Layout, alignment: Stride) -> Bool {
   }
 }
 
+spec fn has_one_stride(layout: Layout) -> Bool {
+  every i in 1..layout.planes.size {
+    is_color_stride(layout.format, layout.planes[0].stride, layout.planes[i].stride)
+  }
+}
+
 // What some stages demand together, apart from the arrangement.
 internal data Demands {
   alignment: Stride = 1,
   border: Border = Border {},
   max_stride: Stride = stride_limit,
+  one_stride: Bool = false,
 }
 
 internal spec fn satisfies(layout: Layout, demands: Demands) -> Bool {
-  has_room(layout, demands.border, demands.max_stride) and is_aligned(layout, demands.alignment)
+  has_room(layout, demands.border, demands.max_stride)
+    and is_aligned(layout, demands.alignment)
+    and if demands.one_stride { has_one_stride(layout) }
 }
 
 // Adds a stage's demands. Returns none if no stride can be a multiple of both alignments.
@@ -106,6 +131,7 @@ internal fn Demands.joined_by(self, stage: Stage) -> Demands? {
     alignment: try Stride.of(alignment),
     border: @border.union(stage.border),
     max_stride: min(@max_stride, stage.max_stride),
+    one_stride: @one_stride or stage.one_stride,
   }
 }
 
@@ -119,23 +145,34 @@ internal fn Demands.layout(self, format: Format, width: Side, height: Side) -> L
     if other.holds(format, width, height) and satisfies(other, self) { result is not none }
   }
 
+  var strides: Strides = [1; 3]
   for i in 0..format.plane_count() {
-    stride = least_stride(format.block(i), width, @border, @alignment)
-    prove every other: Layout {
-      if other.holds(format, width, height) and satisfies(other, self) { stride <= @max_stride }
-    } by {
-      no_stride_is_less(other, i, @border, @alignment)
-    }
-
+    stride = @least_stride(format, i, width)
     if stride > @max_stride { return none }
+    strides[i] = stride
   }
 
-  Layout.padded(format, width, height, @border, @alignment)
+  Layout.with_strides(format, width, height, @border, strides, @alignment)
 }
 
-proof fn no_stride_is_less(layout: Layout, i: Size, border: Border, alignment: Stride) {
-  require i < layout.planes.size, border.fits_in(layout.border)
-  require layout.planes[i].stride % alignment == 0
-  claim least_stride(layout.format.block(i), layout.width, border, alignment)
-    <= layout.planes[i].stride
+// No layout that satisfies the demands has a smaller stride in this plane.
+fn Demands.least_stride(self, format: Format, plane: Size, width: Side) -> Int {
+  require plane < format.plane_count()
+
+  if @one_stride {
+    return @least_unit(format, width) * format.stride_units(plane)
+  }
+
+  bordered_row_size(format.block(plane), width, @border).round_up(@alignment)
+}
+
+// With one stride, some plane's is just the unit. So the unit has to be aligned too.
+fn Demands.least_unit(self, format: Format, width: Side) -> Int {
+  var least = 1
+  for i in 0..format.plane_count() {
+    needed = bordered_row_size(format.block(i), width, @border)
+    least = max(least, needed.ceil_div(format.stride_units(i)))
+  }
+
+  least.round_up(@alignment)
 }

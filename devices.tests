@@ -1,0 +1,53 @@
+// Plans for devices that find the planes themselves, worked by hand.
+
+import ./framebuf { Format, Layout, Plan, Stage, Unusable }
+
+fn taking(accepts: [Format]) -> Stage { Stage { name: "stage", accepts } }
+
+fn strides(layout: Layout) -> List<Int> { layout.planes.map(plane => Int(plane.stride)) }
+
+fn offsets(layout: Layout) -> List<Int> { layout.planes.map(plane => Int(plane.offset)) }
+
+// Returns the layout of a pipeline that has to need no copy.
+fn shared(stages: [Stage], width: Int, height: Int) -> Layout {
+  plan = Plan(stages, width, height)
+  expect plan.copies() == 0
+  for stage in stages { expect stage.can_use(plan.layout_for(0)) }
+  plan.layout_for(0)
+}
+
+test "one stride can take a wider stride than any stage needs alone" {
+  camera = Stage { ..taking([:i420]), row_alignment: 64 }
+  display = Stage { ..taking([:i420]), one_stride: true }
+  layout = shared([camera, display], 800, 600)
+  expect strides(layout) == [896, 448, 448] and offsets(layout) == [0, 537_600, 672_000]
+  expect layout.size == 806_400
+
+  plan = Plan([camera, Stage { ..display, max_stride: 880 }], 800, 600)
+  expect plan.stretches.map(stretch => strides(stretch.layout))
+    == [[832, 448, 448], [800, 400, 400]]
+  expect not display.can_use(plan.layout_for(0))
+}
+
+fn one_stride_at_width_9(format: Format) -> List<Int> {
+  strides(shared([Stage { ..taking([format]), row_alignment: 3, one_stride: true }], 9, 2))
+}
+
+test one_stride_at_width_9 {
+  :i420 => [12, 6, 6]
+  :yv12 => [12, 6, 6]
+  :i422 => [12, 6, 6]
+  :nv12 => [12, 12]
+  :nv21 => [12, 12]
+  :nv16 => [12, 12]
+  :i444 => [9, 9, 9]
+  :nv24 => [9, 18]
+  :yuyv => [21]
+  :uyvy => [21]
+}
+
+test "the largest stride applies to a color stride that's double the first" {
+  stage = Stage { ..taking([:nv24]), row_alignment: 64, max_stride: 200 }
+  expect strides(shared([stage], 65, 2)) == [128, 192]
+  expect Plan([Stage { ..stage, one_stride: true }], 65, 2) fails Unusable { .. }
+}
