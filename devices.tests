@@ -51,3 +51,36 @@ test "the largest stride applies to a color stride that's double the first" {
   expect strides(shared([stage], 65, 2)) == [128, 192]
   expect Plan([Stage { ..stage, one_stride: true }], 65, 2) fails Unusable { .. }
 }
+
+test "a fixed stride is the first plane's, and the rest follow it only with one stride" {
+  camera = Stage { name: "camera", accepts: [:i420], fixed_stride: 2048 }
+  display = Stage { ..taking([:i420]), row_alignment: 64 }
+  expect strides(shared([camera, display], 1920, 1080)) == [2048, 960, 960]
+  expect strides(shared([Stage { ..camera, one_stride: true }, display], 1920, 1080))
+    == [2048, 1024, 1024]
+  expect Plan([camera, Stage { ..display, row_alignment: 48 }], 1920, 1080).copies() == 1
+  expect not camera.can_use(Layout.tight(:i420, 1920, 1080))
+}
+
+test "a fixed stride that's too small, or that can't be halved, is refused" {
+  camera = Stage { name: "camera", accepts: [:i420] }
+  wrong = each(
+    Stage { ..camera, fixed_stride: 1900 },
+    Stage { ..camera, fixed_stride: 1921, one_stride: true },
+    Stage { ..camera, fixed_stride: 2048, max_stride: 2047 },
+  )
+
+  display = Stage { ..taking([:i420]), row_alignment: 64 }
+  expect Plan([wrong, display], 1920, 1080) fails Unusable { index: 0, name: "camera" }
+}
+
+test "stages share a buffer only if they fix the same stride" {
+  stage = Stage { ..taking([:yuyv]), fixed_stride: 101 }
+  expect strides(shared([stage, taking([:yuyv]), stage], 16, 16)) == [101]
+  expect Plan([stage, Stage { ..stage, fixed_stride: 102 }], 16, 16).copies() == 1
+}
+
+test "the largest fixed stride can't be doubled, so another format is taken" {
+  stage = Stage { ..taking([:nv24, :i444]), fixed_stride: 0x7fff_ffff, one_stride: true }
+  expect strides(shared([stage], 16, 16)) == [0x7fff_ffff, 0x7fff_ffff, 0x7fff_ffff]
+}

@@ -33,7 +33,7 @@ pub data Unusable { index: Size, name: Text }
 
 Unusable is Shown {
   fn text(self) -> Text {
-    "stage {@index} ({@name}) accepts no format whose rows fit in its largest stride"
+    "stage {@index} ({@name}) accepts no format in which its demands can be met"
   }
 }
 

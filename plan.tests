@@ -52,7 +52,7 @@ test "a stage that can't take the picture is named" {
   expect Plan([camera, taking([]), display], 64, 64) fails Unusable { index: 1, name: "stage" }
   expect Plan([display, camera, taking([])], 2049, 64) fails Unusable { index: 0, name: "display" }
   expect "{Unusable { index: 2, name: "display" }}"
-    == "stage 2 (display) accepts no format whose rows fit in its largest stride"
+    == "stage 2 (display) accepts no format in which its demands can be met"
 }
 
 test "an empty pipeline needs no buffer" {

@@ -18,6 +18,8 @@ pub data Stage {
   max_stride: Stride = stride_limit,
   // It's told the first plane's stride, and works out the color planes' from that.
   one_stride: Bool = false,
+  // The first plane's rows are exactly this many bytes apart.
+  fixed_stride: Stride? = none,
 }
 
 // Whether the layout meets all of this stage's demands.
@@ -26,6 +28,7 @@ pub fn Stage.can_use(self, layout: Layout) -> Bool {
 
   if not @accepts.has(layout.format) or not @border.fits_in(layout.border) { return false }
   if @one_stride and not follows_first_stride(layout) { return false }
+  if @fixed_stride is some(fixed) and layout.planes[0].stride != fixed { return false }
   layout.planes.all(plane => {
     plane.offset % @row_alignment == 0
       and plane.stride % @row_alignment == 0
@@ -59,7 +62,8 @@ pub spec fn meets(layout: Layout, stage: Stage) -> Bool {
   stage.accepts.has(layout.format)
     and has_room(layout, stage.border, stage.max_stride)
     and is_aligned(layout, stage.row_alignment)
-    and if stage.one_stride { has_one_stride(layout) }
+    and (not stage.one_stride or has_one_stride(layout))
+    and has_fixed_stride(layout, stage.fixed_stride)
 }
 
 spec fn has_room(layout: Layout, border: Border, max_stride: Int) -> Bool {
@@ -82,21 +86,28 @@ spec fn has_one_stride(layout: Layout) -> Bool {
   }
 }
 
+spec fn has_fixed_stride(layout: Layout, fixed: Stride?) -> Bool {
+  fixed is none or fixed == layout.planes[0].stride
+}
+
 // What some stages demand together, apart from the arrangement.
 internal data Demands {
   alignment: Stride = 1,
   border: Border = Border {},
   max_stride: Stride = stride_limit,
   one_stride: Bool = false,
+  fixed_stride: Stride? = none,
 }
 
 internal spec fn satisfies(layout: Layout, demands: Demands) -> Bool {
   has_room(layout, demands.border, demands.max_stride)
     and is_aligned(layout, demands.alignment)
-    and if demands.one_stride { has_one_stride(layout) }
+    and (not demands.one_stride or has_one_stride(layout))
+    and has_fixed_stride(layout, demands.fixed_stride)
 }
 
-// Adds a stage's demands. Returns none if no stride can be a multiple of both alignments.
+// Adds a stage's demands. Returns none if no stride can be a multiple of both alignments, or if
+// they fix different strides.
 internal fn Demands.joined_by(self, stage: Stage) -> Demands? {
   claim every layout: Layout {
     if stage.accepts.has(layout.format) {
@@ -109,6 +120,10 @@ internal fn Demands.joined_by(self, stage: Stage) -> Demands? {
     both.alignment % stage.row_alignment == 0 and every n: Stride {
       if @alignment % n == 0 { both.alignment % n == 0 }
     }
+  }
+
+  if @fixed_stride is some(ours) and stage.fixed_stride is some(theirs) and ours != theirs {
+    return none
   }
 
   alignment = least_common_multiple(@alignment, stage.row_alignment)
@@ -132,6 +147,7 @@ internal fn Demands.joined_by(self, stage: Stage) -> Demands? {
     border: @border.union(stage.border),
     max_stride: min(@max_stride, stage.max_stride),
     one_stride: @one_stride or stage.one_stride,
+    fixed_stride: @fixed_stride else stage.fixed_stride,
   }
 }
 
@@ -152,6 +168,8 @@ internal fn Demands.layout(self, format: Format, width: Side, height: Side) -> L
     strides[i] = stride
   }
 
+  // The first stride is at least the fixed one, and is more only if that's too small or unaligned.
+  if @fixed_stride is some(fixed) and strides[0] != fixed { return none }
   Layout.with_strides(format, width, height, @border, strides, @alignment)
 }
 
@@ -163,16 +181,23 @@ fn Demands.least_stride(self, format: Format, plane: Size, width: Side) -> Int {
     return @least_unit(format, width) * format.stride_units(plane)
   }
 
-  bordered_row_size(format.block(plane), width, @border).round_up(@alignment)
+  @least_bytes(format, plane, width).round_up(@alignment)
 }
 
 // With one stride, some plane's is just the unit. So the unit has to be aligned too.
 fn Demands.least_unit(self, format: Format, width: Side) -> Int {
   var least = 1
   for i in 0..format.plane_count() {
-    needed = bordered_row_size(format.block(i), width, @border)
-    least = max(least, needed.ceil_div(format.stride_units(i)))
+    least = max(least, @least_bytes(format, i, width).ceil_div(format.stride_units(i)))
   }
 
   least.round_up(@alignment)
+}
+
+// Returns what a plane's stride has to reach, whatever it's a multiple of.
+fn Demands.least_bytes(self, format: Format, plane: Size, width: Side) -> Stride {
+  require plane < format.plane_count()
+
+  row = bordered_row_size(format.block(plane), width, @border)
+  if plane == 0 and @fixed_stride is some(fixed) { max(row, fixed) } else { row }
 }
