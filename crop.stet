@@ -41,8 +41,8 @@ fn is_whole(start: Pixels, size: Pixels, side: Side, sharing: Sharing) -> Bool {
   start % sharing == 0 and (size % sharing == 0 or start + size == side)
 }
 
-// Returns the layout of part of the picture, in the same buffer. It has no borders, since what's
-// around it is the rest of the picture, and its rows may no longer be aligned.
+// Returns the layout of part of the picture, in the same buffer. It has no borders or padding rows,
+// since what's around it is the rest of the picture, and its rows may no longer be aligned.
 pub fn Layout.crop(self, rect: Rect) -> Layout fails CropError {
   claim succeeds == allows_crop(self, rect)
   claim if succeeds {
@@ -63,7 +63,7 @@ pub fn Layout.crop(self, rect: Rect) -> Layout fails CropError {
   claim if succeeds {
     result.border == Border {}
       and result.size == @size
-      and every i, plane in result.planes { @starts_at(plane, i, rect) }
+      and every i, plane in result.planes { @starts_at(plane, i, rect) and plane.padding_rows == 0 }
   }
 
   @check_crop(rect)
@@ -72,6 +72,7 @@ pub fn Layout.crop(self, rect: Rect) -> Layout fails CropError {
     invariant planes.size == i
     invariant every j, inner in planes {
       is_within(inner, @planes[j])
+        and inner.padding_rows == 0
         and @starts_at(inner, j, rect)
         and has_shape(inner, @format, j, rect.width, rect.height, Border {})
     }
@@ -111,6 +112,7 @@ fn Plane.crop(self, block: Block, x: Pixels, y: Pixels, width: Side, height: Sid
     top: 0,
     right: 0,
     bottom: 0,
+    padding_rows: 0,
   }
 }
 

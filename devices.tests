@@ -1,6 +1,6 @@
 // Plans for devices that find the planes themselves, worked by hand.
 
-import ./framebuf { Format, Layout, Plan, Stage, Unusable }
+import ./framebuf { Border, Format, Layout, Plan, Rect, Stage, Unusable, fill_borders, repack }
 
 fn taking(accepts: [Format]) -> Stage { Stage { name: "stage", accepts } }
 
@@ -83,4 +83,47 @@ test "stages share a buffer only if they fix the same stride" {
 test "the largest fixed stride can't be doubled, so another format is taken" {
   stage = Stage { ..taking([:nv24, :i444]), fixed_stride: 0x7fff_ffff, one_stride: true }
   expect strides(shared([stage], 16, 16)) == [0x7fff_ffff, 0x7fff_ffff, 0x7fff_ffff]
+}
+
+fn padded_to(height_multiple: Int) -> Stage { Stage { ..taking([:nv12]), height_multiple } }
+
+const bottom_of_4 = Stage { ..taking([:nv12]), border: Border { bottom: 4 } }
+
+test "stages share the largest padded height, which also holds the bottom border" {
+  layout = shared([padded_to(16), padded_to(24), bottom_of_4], 1920, 1080)
+  expect strides(layout) == [1920, 1920] and offsets(layout) == [0, 2_088_960]
+  expect layout.size == 3_133_440
+  expect layout.planes.map(plane => (plane.bottom, plane.padding_rows)) == [(4, 8), (2, 4)]
+}
+
+test "a copy leaves padding rows alone, and filling changes only those that are border" {
+  layout = shared([padded_to(16), padded_to(24), bottom_of_4], 1920, 1080)
+  tight = Layout.tight(:nv12, 1920, 1080)
+  picture = List.filled_by(tight.size, i => u8(10 + i % 241))
+  var buffer = List.filled(layout.size, u8(7))
+  repack(picture, tight, edit buffer, layout)
+  expect buffer[1080 * 1920..1088 * 1920].all(byte => byte == 7)
+  fill_borders(edit buffer, layout)
+  for y in 1080..1084 {
+    expect buffer[y * 1920..(y + 1) * 1920] == picture[1079 * 1920..1080 * 1920]
+  }
+
+  expect buffer[1084 * 1920..1088 * 1920].all(byte => byte == 7)
+  expect buffer[2_088_960 + 542 * 1920..].all(byte => byte == 7)
+}
+
+test "a bottom border counts as room for padding rows, but padding rows aren't a border" {
+  expect padded_to(4).can_use(shared([bottom_of_4], 8, 5))
+  expect not padded_to(10).can_use(shared([bottom_of_4], 8, 5))
+  expect not bottom_of_4.can_use(shared([padded_to(16)], 8, 5))
+}
+
+test "a crop has no padding rows" {
+  whole = shared([padded_to(16)], 1920, 1080)
+  expect not padded_to(16).can_use(whole.crop(Rect { x: 0, y: 0, width: 1920, height: 1080 }))
+}
+
+test "a padded height can be more than any picture's" {
+  expect shared([padded_to(65_535)], 2, 65_536).size == 2 * (131_070 + 65_535)
+  expect shared([padded_to(65_536)], 2, 1).size == 2 * (65_536 + 32_768)
 }

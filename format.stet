@@ -82,6 +82,17 @@ internal fn Block.bytes_for(self, pixels: Pixels) -> RowBytes { pixels.ceil_div(
 // Returns the rows of a plane that cover this many rows of pixels.
 internal fn Block.rows_for(self, pixels: Pixels) -> Pixels { pixels.ceil_div(@height) }
 
+type PaddedRows = Int where 0 <= it <= 2 * max_pixels
+
+// Returns the rows that a plane would have if the picture were `padding` pixels taller.
+internal fn Format.padded_rows(self, plane: Size, height: Pixels, padding: Pixels) -> PaddedRows {
+  require plane < @plane_count()
+
+  claim result == rows_in_plane(self, plane, height + padding)
+
+  (height + padding).ceil_div(@block(plane).height)
+}
+
 // What the claims mean by a plane's size. These two are written from the formats' definitions, and
 // mustn't use Block, so that a slip in it can't change the claims too.
 pub spec fn bytes_in_row(format: Format, plane: Int, pixels: Int) -> Int {

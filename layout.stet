@@ -31,7 +31,8 @@ internal fn Border.union(self, other: Border) -> Border {
 
 internal fn Border.fits_in(self, other: Border) -> Bool { @union(other) == other }
 
-// Where one plane lies. `rows`, `top` and `bottom` count rows, and the rest count bytes.
+// Where one plane lies. `rows`, `top`, `bottom` and `padding_rows` count rows, and the rest count
+// bytes.
 pub type Plane {
   pub readonly offset: Size,  // From the start of the buffer to the first byte of the picture.
   pub readonly stride: Stride,
@@ -41,6 +42,7 @@ pub type Plane {
   pub readonly top: Pixels,
   pub readonly right: RowBytes,
   pub readonly bottom: Pixels,
+  pub readonly padding_rows: Pixels,  // They start right below the picture, as its border does.
 }
   // A row and its borders don't reach the next row's, or start before the buffer does.
   claim @left + @row_size + @right <= @stride
@@ -57,6 +59,14 @@ pub spec fn Plane.end_byte(self) -> Int {
 
 // Returns the bytes in a row with its left and right borders.
 internal fn Plane.bordered_size(self) -> Size { @left + @row_size + @right }
+
+// Returns the rows that there's room for from the picture's top down, counting border and padding.
+internal fn Plane.room(self) -> Size { @rows + max(@bottom, @padding_rows) }
+
+// If there are rows below the picture, each has a whole stride before byte `limit`.
+spec fn Plane.has_room_before(self, limit: Int) -> Bool {
+  @room() == @rows or @at(0, @room()) <= limit
+}
 
 // Where byte x of row y is. The left and top borders have negative numbers.
 pub spec fn Plane.at(self, x: Int, y: Int) -> Int { @offset + y * @stride + x }
@@ -107,6 +117,12 @@ pub type Layout {
     every j in 0..i { @planes[j].end_byte() <= @planes[i].first_byte() }
   }
 
+  // The same goes for their padding rows.
+  claim every plane in @planes { plane.has_room_before(@size) }
+  claim every i in 0..@planes.size {
+    every j in 0..i { @planes[j].has_room_before(@planes[i].first_byte()) }
+  }
+
 Layout is Equal
 
 // The plane is the right size to be a format's ith.
@@ -147,14 +163,16 @@ pub spec fn Layout.holds(self, format: Format, width: Side, height: Side) -> Boo
 // Where the first `count` planes end, if the last row has a whole stride.
 pub spec fn end_of_planes(planes: [Plane], count: Int) -> Int {
   last = planes.get(count - 1) else return 0
-  last.at(0, last.rows + last.bottom)
+  last.at(0, last.rows + max(last.bottom, last.padding_rows))
 }
 
 // Returns the layout with no padding, which is how a raw video file holds a frame.
 pub fn Layout.tight(format: Format, width: Side, height: Side) -> Layout {
   claim result.holds(format, width, height) and result.border == Border {}
   claim every i, plane in result.planes {
-    plane.stride == plane.row_size and plane.offset == end_of_planes(result.planes, i)
+    plane.stride == plane.row_size
+      and plane.padding_rows == 0
+      and plane.offset == end_of_planes(result.planes, i)
   }
 
   claim result.size == end_of_planes(result.planes, result.planes.size)
@@ -245,6 +263,7 @@ internal fn Layout.padded(
   claim every i, plane in result.planes {
     plane.offset % alignment == 0
       and plane.stride == least_stride(format.block(i), width, border, alignment)
+      and plane.padding_rows == 0
   }
 
   // Less than one unit of alignment is left before each plane.
@@ -259,19 +278,20 @@ internal fn Layout.padded(
     strides[i] = least_stride(format.block(i), width, border, alignment)
   }
 
-  Layout.with_strides(format, width, height, border, strides, alignment)
+  Layout.with_strides(format, width, height, border, 0, strides, alignment)
 }
 
 // A stride for each plane. Those past a format's last plane mean nothing.
 internal type Strides = [Stride; 3]
 
 // Puts the planes one after another, each with its first picture byte at a multiple of the
-// alignment.
+// alignment. They have room for a picture that's `padding` pixels taller.
 internal fn Layout.with_strides(
   format: Format,
   width: Side,
   height: Side,
   border: Border,
+  padding: Pixels,
   strides: Strides,
   alignment: Stride,
 ) -> Layout {
@@ -281,7 +301,9 @@ internal fn Layout.with_strides(
 
   claim result.holds(format, width, height) and result.border == border
   claim every i, plane in result.planes {
-    plane.offset % alignment == 0 and plane.stride == strides[i]
+    plane.offset % alignment == 0
+      and plane.stride == strides[i]
+      and plane.rows + plane.padding_rows == rows_in_plane(format, i, height + padding)
   }
 
   // Less than one unit of alignment is left before each plane.
@@ -306,10 +328,11 @@ internal fn Layout.with_strides(
       top,
       right: block.bytes_for(border.right),
       bottom: block.rows_for(border.bottom),
+      padding_rows: format.padded_rows(i, height, padding) - block.rows_for(height),
     }
 
     // The last row gets a whole stride too, since drivers and vector code expect one.
-    size = plane.offset + (plane.rows + plane.bottom) * stride
+    size = plane.offset + plane.room() * stride
     planes.push(plane)
   }
 

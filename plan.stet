@@ -235,13 +235,13 @@ fn longest_in(format: Format, stages: [Stage], start: Size, width: Side, height:
     }
 
     invariant every layout: Layout {
-      if layout.format == format {
+      if layout.holds(format, width, height) {
         satisfies(layout, demands) == can_share(layout, stages, start, at)
       }
     }
 
     if not stages[at].accepts.has(format) { break }
-    demands = demands.joined_by(stages[at]) else break
+    demands = demands.joined_by(stages[at], height) else break
     layout = demands.layout(format, width, height) else break
     longest = Stretch { start, end: at + 1, layout, buffer_alignment: demands.alignment }
   }

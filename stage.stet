@@ -1,6 +1,6 @@
 // What a stage demands of a buffer, and how the demands of several stages combine.
 
-import ./format { Format, Sampling, is_color_stride }
+import ./format { Format, Pixels, Sampling, is_color_stride, rows_in_plane }
 import ./layout { Border, Layout, Side, Stride, Strides, bordered_row_size, stride_limit }
 import ./multiples { divides_in_turn, least_common_multiple }
 
@@ -20,6 +20,8 @@ pub data Stage {
   one_stride: Bool = false,
   // The first plane's rows are exactly this many bytes apart.
   fixed_stride: Stride? = none,
+  // Each plane has room for the rows that it would have if the height were rounded up to this.
+  height_multiple: Side = 1,
 }
 
 // Whether the layout meets all of this stage's demands.
@@ -29,11 +31,21 @@ pub fn Stage.can_use(self, layout: Layout) -> Bool {
   if not @accepts.has(layout.format) or not @border.fits_in(layout.border) { return false }
   if @one_stride and not follows_first_stride(layout) { return false }
   if @fixed_stride is some(fixed) and layout.planes[0].stride != fixed { return false }
-  layout.planes.all(plane => {
-    plane.offset % @row_alignment == 0
-      and plane.stride % @row_alignment == 0
-      and plane.stride <= @max_stride
-  })
+  padding = @padding(layout.height)
+  for i, plane in layout.planes {
+    if plane.offset % @row_alignment != 0 or plane.stride % @row_alignment != 0 { return false }
+    if plane.stride > @max_stride { return false }
+    if plane.room() < layout.format.padded_rows(i, layout.height, padding) { return false }
+  }
+
+  true
+}
+
+// Returns the rows of pixels that its padded height has beyond the picture's.
+fn Stage.padding(self, height: Side) -> Pixels {
+  claim height + result == padded_height(self, height)
+
+  height.round_up(@height_multiple) - height
 }
 
 fn follows_first_stride(layout: Layout) -> Bool {
@@ -64,6 +76,11 @@ pub spec fn meets(layout: Layout, stage: Stage) -> Bool {
     and is_aligned(layout, stage.row_alignment)
     and (not stage.one_stride or has_one_stride(layout))
     and has_fixed_stride(layout, stage.fixed_stride)
+    and has_rows_for(layout, padded_height(stage, layout.height))
+}
+
+pub spec fn padded_height(stage: Stage, height: Int) -> Int {
+  (height + stage.height_multiple - 1) / stage.height_multiple * stage.height_multiple
 }
 
 spec fn has_room(layout: Layout, border: Border, max_stride: Int) -> Bool {
@@ -90,13 +107,20 @@ spec fn has_fixed_stride(layout: Layout, fixed: Stride?) -> Bool {
   fixed is none or fixed == layout.planes[0].stride
 }
 
-// What some stages demand together, apart from the arrangement.
+spec fn has_rows_for(layout: Layout, height: Int) -> Bool {
+  every i, plane in layout.planes {
+    plane.rows + max(plane.bottom, plane.padding_rows) >= rows_in_plane(layout.format, i, height)
+  }
+}
+
+// What some stages demand together for a picture of one height, apart from the arrangement.
 internal data Demands {
   alignment: Stride = 1,
   border: Border = Border {},
   max_stride: Stride = stride_limit,
   one_stride: Bool = false,
   fixed_stride: Stride? = none,
+  padding: Pixels = 0,  // What the largest padded height adds to the picture's.
 }
 
 internal spec fn satisfies(layout: Layout, demands: Demands) -> Bool {
@@ -104,13 +128,14 @@ internal spec fn satisfies(layout: Layout, demands: Demands) -> Bool {
     and is_aligned(layout, demands.alignment)
     and (not demands.one_stride or has_one_stride(layout))
     and has_fixed_stride(layout, demands.fixed_stride)
+    and has_rows_for(layout, layout.height + demands.padding)
 }
 
 // Adds a stage's demands. Returns none if no stride can be a multiple of both alignments, or if
 // they fix different strides.
-internal fn Demands.joined_by(self, stage: Stage) -> Demands? {
+internal fn Demands.joined_by(self, stage: Stage, height: Side) -> Demands? {
   claim every layout: Layout {
-    if stage.accepts.has(layout.format) {
+    if layout.height == height and stage.accepts.has(layout.format) {
       (satisfies(layout, self) and meets(layout, stage))
         == (result is some(both) and satisfies(layout, both))
     }
@@ -148,6 +173,7 @@ internal fn Demands.joined_by(self, stage: Stage) -> Demands? {
     max_stride: min(@max_stride, stage.max_stride),
     one_stride: @one_stride or stage.one_stride,
     fixed_stride: @fixed_stride else stage.fixed_stride,
+    padding: max(@padding, stage.padding(height)),
   }
 }
 
@@ -170,7 +196,7 @@ internal fn Demands.layout(self, format: Format, width: Side, height: Side) -> L
 
   // The first stride is at least the fixed one, and is more only if that's too small or unaligned.
   if @fixed_stride is some(fixed) and strides[0] != fixed { return none }
-  Layout.with_strides(format, width, height, @border, strides, @alignment)
+  Layout.with_strides(format, width, height, @border, @padding, strides, @alignment)
 }
 
 // No layout that satisfies the demands has a smaller stride in this plane.

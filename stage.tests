@@ -1,6 +1,6 @@
 fn joined(stages: [Stage]) -> Demands? {
   var demands = Demands {}
-  for stage in stages { demands = try demands.joined_by(stage) }
+  for stage in stages { demands = try demands.joined_by(stage, 720) }
   demands
 }
 
