@@ -1,6 +1,8 @@
 // Plans for devices that find the planes themselves, worked by hand.
 
-import ./framebuf { Border, Format, Layout, Plan, Rect, Stage, Unusable, fill_borders, repack }
+import ./framebuf {
+  Border, Format, Layout, Plan, PlaneAlignment, Rect, Stage, Unusable, fill_borders, repack,
+}
 
 fn taking(accepts: [Format]) -> Stage { Stage { name: "stage", accepts } }
 
@@ -126,4 +128,32 @@ test "a crop has no padding rows" {
 test "a padded height can be more than any picture's" {
   expect shared([padded_to(65_535)], 2, 65_536).size == 2 * (131_070 + 65_535)
   expect shared([padded_to(65_536)], 2, 1).size == 2 * (65_536 + 32_768)
+}
+
+const paged = Stage { name: "display", accepts: [:nv12], plane_alignment: 4096 }
+
+test "a plane alignment moves the planes, and leaves the strides alone" {
+  layout = shared([paged], 1920, 1080)
+  expect strides(layout) == [1920, 1920] and offsets(layout) == [0, 2_076_672]
+  expect layout.size == 3_113_472
+  expect Plan([paged], 1920, 1080).stretches[0].buffer_alignment == 4096
+  expect not paged.can_use(Layout.tight(:nv12, 1920, 1080))
+}
+
+test "it's the first picture byte that's aligned, and not the border's" {
+  framed = Stage { ..taking([:nv12]), border: Border.all(2), plane_alignment: 64 }
+  expect offsets(shared([framed, paged, framed], 16, 16)) == [4096, 8192]
+}
+
+test "row and plane alignments share a buffer even if no stride could be a multiple of both" {
+  rows = Stage { ..taking([:nv12]), row_alignment: 0x7fff_ffff }
+  plan = Plan([rows, Stage { ..paged, plane_alignment: 2_097_152 }], 2, 2)
+  both = 0x7fff_ffff * 2_097_152
+  expect plan.copies() == 0 and plan.stretches[0].buffer_alignment == both
+  expect offsets(plan.layout_for(0)) == [0, both]
+}
+
+test "a plane alignment is a power of two, up to a huge page" {
+  expect [0, 1, 2, 3, 48, 4096, 2_097_152, 4_194_304].filter(n => PlaneAlignment.of(n) is not none)
+    == [1, 2, 4096, 2_097_152]
 }

@@ -26,6 +26,8 @@ pub type Plane = layout.Plane
 pub type Border = layout.Border
 pub type Side = layout.Side
 pub type Stride = layout.Stride
+pub type PlaneAlignment = layout.PlaneAlignment
+pub type BufferAlignment = layout.BufferAlignment
 pub type Rect = layout.Rect
 pub type CropError = layout.CropError
 

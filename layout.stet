@@ -9,8 +9,15 @@ must not panic
 // Video APIs keep a stride in a signed 32-bit number.
 internal const stride_limit = 0x7fff_ffff
 
+// The size of a huge page.
+const page_limit = 2_097_152
+
 pub type Side = Pixels where it >= 1
 pub type Stride = Int where 1 <= it <= stride_limit
+pub type PlaneAlignment = Int where 1 <= it <= page_limit and it.is_power_of_two()
+
+// What a row alignment and a plane alignment can come to together.
+pub type BufferAlignment = Int where 1 <= it <= stride_limit * page_limit
 
 // Room around a picture, in pixels.
 pub data Border { left: Pixels = 0, top: Pixels = 0, right: Pixels = 0, bottom: Pixels = 0 }
@@ -293,7 +300,7 @@ internal fn Layout.with_strides(
   border: Border,
   padding: Pixels,
   strides: Strides,
-  alignment: Stride,
+  alignment: BufferAlignment,
 ) -> Layout {
   proved require every i in 0..format.plane_count() {
     bordered_row_size(format.block(i), width, border) <= strides[i]

@@ -4,7 +4,7 @@
 // each stretch as long as possible, and one pass from the first stage finds the fewest.
 
 import ./format { Format, Sampling, keeps_color }
-import ./layout { CropError, Layout, Rect, Side, Stride, allows_crop }
+import ./layout { BufferAlignment, CropError, Layout, Rect, Side, allows_crop }
 import ./stage { Demands, Stage, meets, satisfies }
 
 must not panic
@@ -14,9 +14,9 @@ pub type Stretch {
   pub readonly start: Size,
   pub readonly end: Size,
   pub readonly layout: Layout,
-  // Offsets count from the buffer's start. For its rows to be aligned in memory, the buffer's
-  // address has to be a multiple of this.
-  pub readonly buffer_alignment: Stride,
+  // Offsets count from the buffer's start. For its rows and planes to be aligned in memory, the
+  // buffer's address has to be a multiple of this.
+  pub readonly buffer_alignment: BufferAlignment,
 }
 
 // The stretches are in the pipeline's order, with one copy between each and the next.
@@ -243,7 +243,7 @@ fn longest_in(format: Format, stages: [Stage], start: Size, width: Side, height:
     if not stages[at].accepts.has(format) { break }
     demands = demands.joined_by(stages[at], height) else break
     layout = demands.layout(format, width, height) else break
-    longest = Stretch { start, end: at + 1, layout, buffer_alignment: demands.alignment }
+    longest = Stretch { start, end: at + 1, layout, buffer_alignment: demands.buffer_alignment() }
   }
 
   longest
@@ -265,6 +265,7 @@ spec fn serves(stretch: Stretch, stages: [Stage], width: Side, height: Side) -> 
     and can_share(stretch.layout, stages, stretch.start, stretch.end)
     and every i in stretch.start..stretch.end {
       stretch.buffer_alignment % stages[i].row_alignment == 0
+        and stretch.buffer_alignment % stages[i].plane_alignment == 0
     }
 }
 

@@ -1,7 +1,10 @@
 // What a stage demands of a buffer, and how the demands of several stages combine.
 
 import ./format { Format, Pixels, Sampling, is_color_stride, rows_in_plane }
-import ./layout { Border, Layout, Side, Stride, Strides, bordered_row_size, stride_limit }
+import ./layout {
+  Border, BufferAlignment, Layout, PlaneAlignment, Side, Stride, Strides, bordered_row_size,
+  stride_limit,
+}
 import ./multiples { divides_in_turn, least_common_multiple }
 
 must not panic
@@ -22,6 +25,8 @@ pub data Stage {
   fixed_stride: Stride? = none,
   // Each plane has room for the rows that it would have if the height were rounded up to this.
   height_multiple: Side = 1,
+  // Each plane's first picture byte is at a multiple of this.
+  plane_alignment: PlaneAlignment = 1,
 }
 
 // Whether the layout meets all of this stage's demands.
@@ -34,7 +39,7 @@ pub fn Stage.can_use(self, layout: Layout) -> Bool {
   padding = @padding(layout.height)
   for i, plane in layout.planes {
     if plane.offset % @row_alignment != 0 or plane.stride % @row_alignment != 0 { return false }
-    if plane.stride > @max_stride { return false }
+    if plane.offset % @plane_alignment != 0 or plane.stride > @max_stride { return false }
     if plane.room() < layout.format.padded_rows(i, layout.height, padding) { return false }
   }
 
@@ -61,7 +66,7 @@ fn follows_first_stride(layout: Layout) -> Bool {
 
 // Returns the stage without its formats that have less color detail than this.
 internal fn Stage.keeping(self, detail: Sampling) -> Stage {
-  claim result.row_alignment == @row_alignment
+  claim result.row_alignment == @row_alignment and result.plane_alignment == @plane_alignment
   claim every layout: Layout {
     if meets(layout, result) { meets(layout, self) }
   }
@@ -77,6 +82,7 @@ pub spec fn meets(layout: Layout, stage: Stage) -> Bool {
     and (not stage.one_stride or has_one_stride(layout))
     and has_fixed_stride(layout, stage.fixed_stride)
     and has_rows_for(layout, padded_height(stage, layout.height))
+    and has_aligned_planes(layout, stage.plane_alignment)
 }
 
 pub spec fn padded_height(stage: Stage, height: Int) -> Int {
@@ -113,6 +119,10 @@ spec fn has_rows_for(layout: Layout, height: Int) -> Bool {
   }
 }
 
+spec fn has_aligned_planes(layout: Layout, alignment: PlaneAlignment) -> Bool {
+  every plane in layout.planes { plane.offset % alignment == 0 }
+}
+
 // What some stages demand together for a picture of one height, apart from the arrangement.
 internal data Demands {
   alignment: Stride = 1,
@@ -121,6 +131,7 @@ internal data Demands {
   one_stride: Bool = false,
   fixed_stride: Stride? = none,
   padding: Pixels = 0,  // What the largest padded height adds to the picture's.
+  plane_alignment: PlaneAlignment = 1,
 }
 
 internal spec fn satisfies(layout: Layout, demands: Demands) -> Bool {
@@ -129,6 +140,7 @@ internal spec fn satisfies(layout: Layout, demands: Demands) -> Bool {
     and (not demands.one_stride or has_one_stride(layout))
     and has_fixed_stride(layout, demands.fixed_stride)
     and has_rows_for(layout, layout.height + demands.padding)
+    and has_aligned_planes(layout, demands.plane_alignment)
 }
 
 // Adds a stage's demands. Returns none if no stride can be a multiple of both alignments, or if
@@ -174,7 +186,13 @@ internal fn Demands.joined_by(self, stage: Stage, height: Side) -> Demands? {
     one_stride: @one_stride or stage.one_stride,
     fixed_stride: @fixed_stride else stage.fixed_stride,
     padding: max(@padding, stage.padding(height)),
+    plane_alignment: max(@plane_alignment, stage.plane_alignment),
   }
+}
+
+// A plane's first picture byte starts a row too, so it has to be a multiple of both alignments.
+internal fn Demands.buffer_alignment(self) -> BufferAlignment {
+  least_common_multiple(@alignment, @plane_alignment)
 }
 
 // Returns a layout that satisfies the demands, or none if there isn't one in this format.
@@ -196,7 +214,7 @@ internal fn Demands.layout(self, format: Format, width: Side, height: Side) -> L
 
   // The first stride is at least the fixed one, and is more only if that's too small or unaligned.
   if @fixed_stride is some(fixed) and strides[0] != fixed { return none }
-  Layout.with_strides(format, width, height, @border, @padding, strides, @alignment)
+  Layout.with_strides(format, width, height, @border, @padding, strides, @buffer_alignment())
 }
 
 // No layout that satisfies the demands has a smaller stride in this plane.
