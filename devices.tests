@@ -157,3 +157,76 @@ test "a plane alignment is a power of two, up to a huge page" {
   expect [0, 1, 2, 3, 48, 4096, 2_097_152, 4_194_304].filter(n => PlaneAlignment.of(n) is not none)
     == [1, 2, 4096, 2_097_152]
 }
+
+const gapless = Stage { name: "camera", accepts: [:nv12], no_gaps: true }
+
+test "with no gaps, a plane is aligned by widening the stride" {
+  layout = shared([gapless, paged], 1920, 1080)
+  expect strides(layout) == [2048, 2048] and offsets(layout) == [0, 2_211_840]
+  expect layout.size == 3_317_760
+  expect Plan([Stage { ..gapless, fixed_stride: 1920 }, paged], 1920, 1080).copies() == 1
+}
+
+test "with no gaps, the last of three planes is aligned too" {
+  layout = shared([Stage { ..gapless, accepts: [:i420], plane_alignment: 64 }], 16, 6)
+  expect strides(layout) == [128, 64, 64] and offsets(layout) == [0, 768, 960]
+}
+
+test "stages with no gaps and different padded heights can share only a single plane" {
+  first = Stage { ..gapless, accepts: [:nv12, :yuyv] }
+  second = Stage { ..first, height_multiple: 16 }
+  packed = shared([first, second], 1920, 1080)
+  expect packed.format is :yuyv and strides(packed) == [3840] and packed.size == 4_177_920
+  planar = shared([first, second], 1280, 720)
+  expect planar.format is :nv12 and planar.size == 1_382_400
+}
+
+fn framed_by(border: Border) -> Stage { Stage { ..taking([:nv12, :i420, :yuyv]), border } }
+
+test "with no gaps, a border has to fit in the padding rows" {
+  camera = Stage { ..gapless, height_multiple: 16 }
+  border = Border { right: 8, bottom: 8 }
+  layout = shared([camera, framed_by(border)], 1920, 1080)
+  expect strides(layout) == [1928, 1928] and offsets(layout) == [0, 2_097_664]
+  expect layout.size == 3_146_496
+
+  larger =
+    each(Border { ..border, bottom: 9 }, Border { ..border, top: 1 }, Border { ..border, left: 1 })
+  expect Plan([camera, framed_by(larger)], 1920, 1080).copies() == 1
+}
+
+test "with no gaps, only the last plane's border may go past its padding rows" {
+  // Five rows are padded to six. The color has three either way, and a border makes that four.
+  camera = Stage { ..gapless, accepts: [:i420, :nv12], height_multiple: 2 }
+  layout = shared([camera, framed_by(Border { bottom: 1 })], 4, 5)
+  expect layout.format is :nv12 and layout.size == (6 + 4) * 4
+}
+
+test "no gaps asks nothing of a packed format" {
+  framed = framed_by(Border.all(2))
+  expect shared([Stage { ..gapless, accepts: [:yuyv] }, framed], 5, 3)
+    == shared([taking([:yuyv]), framed], 5, 3)
+}
+
+fn gapless_5_by_3(format: Format) -> (List<Int>, List<Int>, Int) {
+  layout = shared([Stage { ..gapless, accepts: [format] }], 5, 3)
+  (strides(layout), offsets(layout), layout.size)
+}
+
+test gapless_5_by_3 {
+  :nv12 => ([6, 6], [0, 18], 30)
+  :i420 => ([6, 3, 3], [0, 18, 24], 30)
+  :nv24 => ([5, 10], [0, 15], 45)
+}
+
+// Returns whether a stage with no gaps, and one with a height multiple of 16, can use the layout.
+fn users(layout: Layout) -> (Bool, Bool) {
+  (gapless.can_use(layout), padded_to(16).can_use(layout))
+}
+
+test "cutting rows off a picture opens a gap, and leaves no padding rows" {
+  whole = Layout.tight(:nv12, 1920, 1080)
+  expect users(whole) == (true, false)
+  expect users(whole.crop(Rect { x: 0, y: 0, width: 1920, height: 1072 })) == (false, true)
+  expect users(whole.crop(Rect { x: 0, y: 0, width: 1920, height: 1064 })) == (false, false)
+}

@@ -22,6 +22,13 @@ internal fn least_common_multiple(a: Positive, b: Positive) -> Int {
   multiple
 }
 
+// Returns the least number that `size` has to be multiplied by to give a multiple of the alignment.
+internal fn least_factor(size: Positive, alignment: Positive) -> Positive {
+  claim every n: Size { (n % result == 0) == (n * size % alignment == 0) }
+
+  least_common_multiple(size, alignment) / size
+}
+
 internal proof fn divides_in_turn(a: Int, b: Int, c: Int) {
   require a >= 1, b >= 1, c >= 0, b % a == 0, c % b == 0
   claim c % a == 0

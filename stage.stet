@@ -5,7 +5,7 @@ import ./layout {
   Border, BufferAlignment, Layout, PlaneAlignment, Side, Stride, Strides, bordered_row_size,
   stride_limit,
 }
-import ./multiples { divides_in_turn, least_common_multiple }
+import ./multiples { divides_in_turn, least_common_multiple, least_factor }
 
 must not panic
 
@@ -27,6 +27,9 @@ pub data Stage {
   height_multiple: Side = 1,
   // Each plane's first picture byte is at a multiple of this.
   plane_alignment: PlaneAlignment = 1,
+  // It's told only where the first plane is, and expects each of the others right after the padded
+  // height of the one before. This includes `one_stride`.
+  no_gaps: Bool = false,
 }
 
 // Whether the layout meets all of this stage's demands.
@@ -34,9 +37,10 @@ pub fn Stage.can_use(self, layout: Layout) -> Bool {
   claim result == meets(layout, self)
 
   if not @accepts.has(layout.format) or not @border.fits_in(layout.border) { return false }
-  if @one_stride and not follows_first_stride(layout) { return false }
+  if (@one_stride or @no_gaps) and not follows_first_stride(layout) { return false }
   if @fixed_stride is some(fixed) and layout.planes[0].stride != fixed { return false }
   padding = @padding(layout.height)
+  if @no_gaps and not follows_first_offset(layout, padding) { return false }
   for i, plane in layout.planes {
     if plane.offset % @row_alignment != 0 or plane.stride % @row_alignment != 0 { return false }
     if plane.offset % @plane_alignment != 0 or plane.stride > @max_stride { return false }
@@ -64,6 +68,19 @@ fn follows_first_stride(layout: Layout) -> Bool {
   true
 }
 
+fn follows_first_offset(layout: Layout, padding: Pixels) -> Bool {
+  claim result == has_no_gaps(layout, layout.height + padding)
+
+  if layout.format.family is :packed { return true }
+  if layout.border.top > 0 or layout.border.left > 0 { return false }
+  for i, plane in layout.planes[..layout.planes.size - 1] {
+    rows = layout.format.padded_rows(i, layout.height, padding)
+    if layout.planes[i + 1].offset != plane.offset + rows * plane.stride { return false }
+  }
+
+  true
+}
+
 // Returns the stage without its formats that have less color detail than this.
 internal fn Stage.keeping(self, detail: Sampling) -> Stage {
   claim result.row_alignment == @row_alignment and result.plane_alignment == @plane_alignment
@@ -79,10 +96,11 @@ pub spec fn meets(layout: Layout, stage: Stage) -> Bool {
   stage.accepts.has(layout.format)
     and has_room(layout, stage.border, stage.max_stride)
     and is_aligned(layout, stage.row_alignment)
-    and (not stage.one_stride or has_one_stride(layout))
+    and (not (stage.one_stride or stage.no_gaps) or has_one_stride(layout))
     and has_fixed_stride(layout, stage.fixed_stride)
     and has_rows_for(layout, padded_height(stage, layout.height))
     and has_aligned_planes(layout, stage.plane_alignment)
+    and (not stage.no_gaps or has_no_gaps(layout, padded_height(stage, layout.height)))
 }
 
 pub spec fn padded_height(stage: Stage, height: Int) -> Int {
@@ -123,6 +141,15 @@ spec fn has_aligned_planes(layout: Layout, alignment: PlaneAlignment) -> Bool {
   every plane in layout.planes { plane.offset % alignment == 0 }
 }
 
+// A layout's own claims already keep each plane's border and padding rows out of the next.
+spec fn has_no_gaps(layout: Layout, height: Int) -> Bool {
+  if layout.format is :yuyv | :uyvy { return true }
+  layout.border.top == 0 and layout.border.left == 0 and every i in 1..layout.planes.size {
+    before = layout.planes[i - 1]
+    layout.planes[i].offset == before.at(0, rows_in_plane(layout.format, i - 1, height))
+  }
+}
+
 // What some stages demand together for a picture of one height, apart from the arrangement.
 internal data Demands {
   alignment: Stride = 1,
@@ -132,7 +159,9 @@ internal data Demands {
   fixed_stride: Stride? = none,
   padding: Pixels = 0,  // What the largest padded height adds to the picture's.
   plane_alignment: PlaneAlignment = 1,
-}
+  // The least padding of any stage that takes no gaps. No more than that fits between the planes.
+  gapless_padding: Pixels? = none,
+} where gapless_padding is not some(rows) or (one_stride and rows <= padding)
 
 internal spec fn satisfies(layout: Layout, demands: Demands) -> Bool {
   has_room(layout, demands.border, demands.max_stride)
@@ -141,6 +170,7 @@ internal spec fn satisfies(layout: Layout, demands: Demands) -> Bool {
     and has_fixed_stride(layout, demands.fixed_stride)
     and has_rows_for(layout, layout.height + demands.padding)
     and has_aligned_planes(layout, demands.plane_alignment)
+    and (demands.gapless_padding is not some(rows) or has_no_gaps(layout, layout.height + rows))
 }
 
 // Adds a stage's demands. Returns none if no stride can be a multiple of both alignments, or if
@@ -179,14 +209,20 @@ internal fn Demands.joined_by(self, stage: Stage, height: Side) -> Demands? {
     divides_in_turn(n, @alignment, alignment)
   }
 
+  padding = stage.padding(height)
   Demands {
     alignment: try Stride.of(alignment),
     border: @border.union(stage.border),
     max_stride: min(@max_stride, stage.max_stride),
-    one_stride: @one_stride or stage.one_stride,
+    one_stride: @one_stride or stage.one_stride or stage.no_gaps,
     fixed_stride: @fixed_stride else stage.fixed_stride,
-    padding: max(@padding, stage.padding(height)),
+    padding: max(@padding, padding),
     plane_alignment: max(@plane_alignment, stage.plane_alignment),
+    gapless_padding: if stage.no_gaps {
+      min(@gapless_padding else padding, padding)
+    } else {
+      @gapless_padding
+    },
   }
 }
 
@@ -205,9 +241,10 @@ internal fn Demands.layout(self, format: Format, width: Side, height: Side) -> L
     if other.holds(format, width, height) and satisfies(other, self) { result is not none }
   }
 
+  if @needs_a_gap(format, height) { return none }
   var strides: Strides = [1; 3]
   for i in 0..format.plane_count() {
-    stride = @least_stride(format, i, width)
+    stride = try @least_stride(format, i, width, height)
     if stride > @max_stride { return none }
     strides[i] = stride
   }
@@ -217,25 +254,50 @@ internal fn Demands.layout(self, format: Format, width: Side, height: Side) -> L
   Layout.with_strides(format, width, height, @border, @padding, strides, @buffer_alignment())
 }
 
-// No layout that satisfies the demands has a smaller stride in this plane.
-fn Demands.least_stride(self, format: Format, plane: Size, width: Side) -> Int {
-  require plane < format.plane_count()
-
-  if @one_stride {
-    return @least_unit(format, width) * format.stride_units(plane)
+// Whether some stage takes no gaps, and yet something has to lie between the planes.
+fn Demands.needs_a_gap(self, format: Format, height: Side) -> Bool {
+  padding = @gapless_padding else return false
+  if format.family is :packed { return false }
+  if @border.top > 0 or @border.left > 0 or @padding > padding { return true }
+  for i in 0..format.plane_count() - 1 {
+    block = format.block(i)
+    bordered_rows = block.rows_for(height) + block.rows_for(@border.bottom)
+    if bordered_rows > format.padded_rows(i, height, padding) { return true }
   }
 
-  @least_bytes(format, plane, width).round_up(@alignment)
+  false
 }
 
-// With one stride, some plane's is just the unit. So the unit has to be aligned too.
-fn Demands.least_unit(self, format: Format, width: Side) -> Int {
-  var least = 1
-  for i in 0..format.plane_count() {
-    least = max(least, @least_bytes(format, i, width).ceil_div(format.stride_units(i)))
+// No layout that satisfies the demands has a smaller stride in this plane.
+fn Demands.least_stride(self, format: Format, plane: Size, width: Side, height: Side) -> Int? {
+  require plane < format.plane_count()
+
+  if not @one_stride {
+    return @least_bytes(format, plane, width).round_up(@alignment)
   }
 
-  least.round_up(@alignment)
+  var unit = 1
+  for i in 0..format.plane_count() {
+    unit = max(unit, @least_bytes(format, i, width).ceil_div(format.stride_units(i)))
+  }
+
+  unit.round_up(try @unit_alignment(format, height)) * format.stride_units(plane)
+}
+
+// Returns what the unit of one stride has to be a multiple of, or none if no stride could be.
+fn Demands.unit_alignment(self, format: Format, height: Side) -> Stride? {
+  // Some plane's stride is just the unit.
+  var alignment = @alignment
+
+  // With no gaps, only a wider stride can move the next plane to where it's aligned.
+  padding = @gapless_padding else return alignment
+  for i in 0..format.plane_count() - 1 {
+    units = format.padded_rows(i, height, padding) * format.stride_units(i)
+    factor = least_factor(units, @plane_alignment)
+    alignment = try Stride.of(least_common_multiple(alignment, factor))
+  }
+
+  alignment
 }
 
 // Returns what a plane's stride has to reach, whatever it's a multiple of.
