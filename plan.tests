@@ -1,5 +1,8 @@
 import sim
+import ./borders
+import ./copying
 import ./layout { Border, stride_limit }
+import ./view
 
 fn outline(plan: Plan) -> List<(Int, Int, Format)> {
   plan.stretches.map(stretch => (Int(stretch.start), Int(stretch.end), stretch.layout.format))
@@ -425,4 +428,77 @@ test "of two levels of color detail that cost no copy, it keeps the higher" {
   expect outline(Plan(stages, 64, 64)) == [(0, 1, :i444), (1, 2, :nv24)]
   expect outline(Plan([stages[0], taking([:nv12, :nv16])], 64, 64))
     == [(0, 1, :i444), (1, 2, :nv16)]
+}
+
+// A device is told one offset and one stride. It's given here the ones that it doesn't work out.
+fn device_places(stage: Stage, layout: Layout) -> List<(Int, Int)> {
+  var places = layout.planes.map(plane => (Int(plane.offset), Int(plane.stride)))
+  places[0].1 = stage.fixed_stride else places[0].1
+  rows = model_padded_rows(stage, layout.format, layout.height)
+  for i in 1..places.size {
+    if stage.no_gaps {
+      places[i].0 = places[i - 1].0 + rows[i - 1] * places[i - 1].1
+    }
+
+    if stage.no_gaps or stage.one_stride {
+      places[i].1 = model_color_stride(layout.format, places[0].1) else panic("an odd stride")
+    }
+  }
+
+  places
+}
+
+// The device writes a picture, and then scribbles on the whole of each of its padding rows.
+fn expect_device_works(stage: Stage, layout: Layout) {
+  tight = Layout.tight(layout.format, layout.width, layout.height)
+  picture = List.filled_by(tight.size, i => u8(i % 251))
+  var buffer = layout.new_buffer()
+  places = device_places(stage, layout)
+  for i, plane in tight.planes {
+    for y in 0..plane.rows {
+      start = places[i].0 + y * places[i].1
+      buffer[start..start + plane.row_size].copy_from(view.row(picture, plane, y))
+    }
+  }
+
+  for i, padded in model_padded_rows(stage, layout.format, layout.height) {
+    for y in tight.planes[i].rows..padded {
+      start = places[i].0 + y * places[i].1
+      buffer[start..start + places[i].1].fill(255)
+    }
+  }
+
+  borders.fill(edit buffer, layout)
+  var seen = tight.new_buffer()
+  copying.repack(buffer, layout, edit seen, tight)
+
+  // Filling sets the spare Y of an odd packed row, so the picture goes through a copy too.
+  var expected = tight.new_buffer()
+  copying.repack(picture, tight, edit expected, tight)
+  expect seen == expected
+}
+
+test "a device finds the picture in any layout or crop that it can use" (seed: u16) {
+  (picture, stages) = (any_picture(seed), any_stages(true))
+  plan = Plan(stages, picture.width, picture.height) catch _ { return }
+  for stretch in plan.stretches {
+    var layouts: List<Layout> = [stretch.layout]
+    for height in 1..=picture.height {
+      x = sim.one_of([0, 0, 2])
+      rect = Rect {
+        x,
+        y: sim.one_of([0, picture.height - height]),
+        width: picture.width - x,
+        height,
+      }
+
+      layouts.push(stretch.layout.crop(rect) catch _ { continue })
+    }
+
+    for stage in stages {
+      for layout in layouts {
+        if stage.can_use(layout) { expect_device_works(stage, layout) }
+      }
+    }
+  }
 }
