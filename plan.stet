@@ -228,25 +228,29 @@ fn longest_in(format: Format, stages: [Stage], start: Size, width: Side, height:
 
   claim reaches_no_further(format, stages, start, end_of(result, start), width, height)
 
-  var longest: Stretch? = none, demands = Demands {}
-  for at in start..stages.size {
-    invariant every i in start..at {
+  var demands = Demands {}, end = start
+  while end < stages.size and stages[end].accepts.has(format) {
+    invariant start <= end <= stages.size
+    invariant every i in start..end {
       stages[i].accepts.has(format) and demands.alignment % stages[i].row_alignment == 0
     }
 
     invariant every layout: Layout {
       if layout.holds(format, width, height) {
-        satisfies(layout, demands) == can_share(layout, stages, start, at)
+        satisfies(layout, demands) == can_share(layout, stages, start, end)
       }
     }
 
-    if not stages[at].accepts.has(format) { break }
-    demands = demands.joined_by(stages[at], height) else break
-    layout = demands.layout(format, width, height) else break
-    longest = Stretch { start, end: at + 1, layout, buffer_alignment: demands.buffer_alignment() }
+    decreases stages.size - end
+
+    joined = demands.joined_by(stages[end], height) else break
+    if joined.strides(format, width, height) is none { break }
+    (demands, end) = (joined, end + 1)
   }
 
-  longest
+  if end == start { return none }
+  layout = try demands.layout(format, width, height)
+  Stretch { start, end, layout, buffer_alignment: demands.buffer_alignment() }
 }
 
 // The claims above are written in these terms.

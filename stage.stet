@@ -241,6 +241,12 @@ internal fn Demands.layout(self, format: Format, width: Side, height: Side) -> L
     if other.holds(format, width, height) and satisfies(other, self) { result is not none }
   }
 
+  strides = try @strides(format, width, height)
+  Layout.with_strides(format, width, height, @border, @padding, strides, @buffer_alignment())
+}
+
+// Returns the least strides of any layout that satisfies the demands, or none if there isn't one.
+internal fn Demands.strides(self, format: Format, width: Side, height: Side) -> Strides? {
   if @needs_a_gap(format, height) { return none }
   var strides: Strides = [1; 3]
   for i in 0..format.plane_count() {
@@ -251,7 +257,7 @@ internal fn Demands.layout(self, format: Format, width: Side, height: Side) -> L
 
   // The first stride is at least the fixed one, and is more only if that's too small or unaligned.
   if @fixed_stride is some(fixed) and strides[0] != fixed { return none }
-  Layout.with_strides(format, width, height, @border, @padding, strides, @buffer_alignment())
+  strides
 }
 
 // Whether some stage takes no gaps, and yet something has to lie between the planes.
