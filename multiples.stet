@@ -4,8 +4,11 @@ must not panic
 
 type Positive = Int where 1 <= it < 1 << 31
 
+// Small enough that any Positive times it is a Size.
+type Small = Int where 1 <= it <= 1 << 24
+
 internal fn least_common_multiple(a: Positive, b: Positive) -> Int {
-  claim result >= 1 and result % a == 0 and result % b == 0
+  claim 1 <= result <= a * b and result % a == 0 and result % b == 0
   claim every n: Size { (n % result == 0) == (n % a == 0 and n % b == 0) }
 
   common = a.gcd(b)
@@ -23,15 +26,40 @@ internal fn least_common_multiple(a: Positive, b: Positive) -> Int {
 }
 
 // Returns the least number that `size` has to be multiplied by to give a multiple of the alignment.
-internal fn least_factor(size: Positive, alignment: Positive) -> Positive {
-  claim every n: Size { (n % result == 0) == (n * size % alignment == 0) }
+internal fn least_factor(size: Small, alignment: Positive) -> Positive {
+  claim every n: Positive { (n % result == 0) == (n * size % alignment == 0) }
 
-  least_common_multiple(size, alignment) / size
+  multiple = least_common_multiple(size, alignment)
+  prove every n: Positive { (n % (multiple / size) == 0) == (n * size % alignment == 0) } by {
+    is_least_factor(n, size, alignment, multiple, n * size)
+  }
+
+  multiple / size
 }
 
 internal proof fn divides_in_turn(a: Int, b: Int, c: Int) {
   require a >= 1, b >= 1, c >= 0, b % a == 0, c % b == 0
   claim c % a == 0
+}
+
+proof fn is_least_factor(n: Int, size: Int, alignment: Int, multiple: Int, product: Size) {
+  require n >= 0, size >= 1, alignment >= 1, multiple >= 1, multiple % size == 0
+  require every m: Size {
+    (m % multiple == 0) == (m % size == 0 and m % alignment == 0)
+  }
+
+  require product == n * size
+  claim multiple / size >= 1 and (n % (multiple / size) == 0) == (product % alignment == 0)
+
+  factor = multiple / size
+  prove product % size == 0
+  prove (product % multiple == 0) == (product % alignment == 0)
+  division_is_unique(product, multiple, n / factor, n % factor * size)
+}
+
+internal proof fn lower_power_divides(a: Positive, b: Positive) {
+  require a.is_power_of_two(), b.is_power_of_two(), a <= b
+  claim b % a == 0
 }
 
 proof fn is_common_multiple(a: Int, b: Int, common: Int, multiple: Int) {

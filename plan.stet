@@ -232,8 +232,12 @@ fn longest_in(format: Format, stages: [Stage], start: Size, width: Side, height:
   while end < stages.size and stages[end].accepts.has(format) {
     invariant start <= end <= stages.size
     invariant every i in start..end {
-      stages[i].accepts.has(format) and demands.alignment % stages[i].row_alignment == 0
+      stages[i].accepts.has(format)
+        and demands.alignment % stages[i].row_alignment == 0
+        and demands.plane_alignment % stages[i].plane_alignment == 0
     }
+
+    invariant end == start or demands.strides(format, width, height) is not none
 
     invariant every layout: Layout {
       if layout.holds(format, width, height) {

@@ -1,11 +1,13 @@
 // What a stage demands of a buffer, and how the demands of several stages combine.
 
+part proofs/stage
+
 import ./format { Format, Pixels, Sampling, is_color_stride, rows_in_plane }
 import ./layout {
   Border, BufferAlignment, Layout, PlaneAlignment, Side, Stride, Strides, bordered_row_size,
-  stride_limit,
+  end_of_planes, stride_limit,
 }
-import ./multiples { divides_in_turn, least_common_multiple, least_factor }
+import ./multiples { divides_in_turn, least_common_multiple, least_factor, lower_power_divides }
 
 must not panic
 
@@ -181,11 +183,19 @@ internal fn Demands.joined_by(self, stage: Stage, height: Side) -> Demands? {
       (satisfies(layout, self) and meets(layout, stage))
         == (result is some(both) and satisfies(layout, both))
     }
+  } by {
+    if result is some(both) and layout.height == height { joins_exactly(self, stage, both, layout) }
   }
 
   claim if result is some(both) {
     both.alignment % stage.row_alignment == 0 and every n: Stride {
       if @alignment % n == 0 { both.alignment % n == 0 }
+    }
+  }
+
+  claim if result is some(both) {
+    both.plane_alignment % stage.plane_alignment == 0 and every n: Stride {
+      if @plane_alignment % n == 0 { both.plane_alignment % n == 0 }
     }
   }
 
@@ -209,6 +219,15 @@ internal fn Demands.joined_by(self, stage: Stage, height: Side) -> Demands? {
     divides_in_turn(n, @alignment, alignment)
   }
 
+  plane_alignment = max(@plane_alignment, stage.plane_alignment)
+  proof lower_power_divides(@plane_alignment, plane_alignment)
+  proof lower_power_divides(stage.plane_alignment, plane_alignment)
+  prove every n: Stride {
+    if @plane_alignment % n == 0 { plane_alignment % n == 0 }
+  } by {
+    divides_in_turn(n, @plane_alignment, plane_alignment)
+  }
+
   padding = stage.padding(height)
   Demands {
     alignment: try Stride.of(alignment),
@@ -217,7 +236,7 @@ internal fn Demands.joined_by(self, stage: Stage, height: Side) -> Demands? {
     one_stride: @one_stride or stage.one_stride or stage.no_gaps,
     fixed_stride: @fixed_stride else stage.fixed_stride,
     padding: max(@padding, padding),
-    plane_alignment: max(@plane_alignment, stage.plane_alignment),
+    plane_alignment,
     gapless_padding: if stage.no_gaps {
       min(@gapless_padding else padding, padding)
     } else {
@@ -228,6 +247,17 @@ internal fn Demands.joined_by(self, stage: Stage, height: Side) -> Demands? {
 
 // A plane's first picture byte starts a row too, so it has to be a multiple of both alignments.
 internal fn Demands.buffer_alignment(self) -> BufferAlignment {
+  claim every n: Size {
+    (n % result == 0) == (n % @alignment == 0 and n % @plane_alignment == 0)
+  }
+
+  claim every n: Stride {
+    if @alignment % n == 0 or @plane_alignment % n == 0 { result % n == 0 }
+  } by {
+    if @alignment % n == 0 { divides_in_turn(n, @alignment, result) }
+    if @plane_alignment % n == 0 { divides_in_turn(n, @plane_alignment, result) }
+  }
+
   least_common_multiple(@alignment, @plane_alignment)
 }
 
@@ -238,18 +268,44 @@ internal fn Demands.layout(self, format: Format, width: Side, height: Side) -> L
   }
 
   claim every other: Layout {
-    if other.holds(format, width, height) and satisfies(other, self) { result is not none }
+    if other.holds(format, width, height) and satisfies(other, self) {
+      result is some(layout) and is_no_wider(layout, other)
+    }
   }
 
+  claim (result is none) == (@strides(format, width, height) is none)
+
   strides = try @strides(format, width, height)
-  Layout.with_strides(format, width, height, @border, @padding, strides, @buffer_alignment())
+  alignment = @buffer_alignment()
+  layout = Layout.with_strides(format, width, height, @border, @padding, strides, alignment)
+  proof is_satisfied(self, layout, strides, alignment)
+  layout
+}
+
+// No plane has a larger stride than it does in the other layout.
+internal spec fn is_no_wider(layout: Layout, other: Layout) -> Bool {
+  layout.planes.size == other.planes.size
+    and every i, plane in layout.planes { plane.stride <= other.planes[i].stride }
 }
 
 // Returns the least strides of any layout that satisfies the demands, or none if there isn't one.
 internal fn Demands.strides(self, format: Format, width: Side, height: Side) -> Strides? {
+  claim if result is some(strides) { @admits(format, width, height, strides) }
+  claim every other: Layout {
+    if other.holds(format, width, height) and satisfies(other, self) {
+      result is some(strides) and every i, plane in other.planes { strides[i] <= plane.stride }
+    }
+  } by {
+    if satisfies(other, self) { needs_no_gap(self, other) }
+  }
+
   if @needs_a_gap(format, height) { return none }
   var strides: Strides = [1; 3]
   for i in 0..format.plane_count() {
+    invariant every j in 0..i {
+      @least_stride(format, j, width, height) == strides[j] and strides[j] <= @max_stride
+    }
+
     stride = try @least_stride(format, i, width, height)
     if stride > @max_stride { return none }
     strides[i] = stride
@@ -278,26 +334,64 @@ fn Demands.needs_a_gap(self, format: Format, height: Side) -> Bool {
 fn Demands.least_stride(self, format: Format, plane: Size, width: Side, height: Side) -> Int? {
   require plane < format.plane_count()
 
-  if not @one_stride {
-    return @least_bytes(format, plane, width).round_up(@alignment)
+  claim if result is some(stride) {
+    stride >= @least_bytes(format, plane, width) and stride % @alignment == 0
   }
 
-  var unit = 1
+  claim if @one_stride and result is some(stride) {
+    @least_unit(format, width, height) is some(unit) and stride == unit * format.stride_units(plane)
+  }
+
+  claim every other: Layout {
+    if other.holds(format, width, height) and satisfies(other, self) {
+      result is some(stride) and stride <= other.planes[plane].stride
+    }
+  } by {
+    if other.holds(format, width, height) and satisfies(other, self) {
+      reaches_least_bytes(self, other)
+      if @one_stride { has_aligned_unit(self, other) }
+    }
+  }
+
+  if @one_stride {
+    return (try @least_unit(format, width, height)) * format.stride_units(plane)
+  }
+
+  @least_bytes(format, plane, width).round_up(@alignment)
+}
+
+fn Demands.least_unit(self, format: Format, width: Side, height: Side) -> Stride? {
+  claim if result is some(unit) { @admits_unit(format, width, height, unit) }
+  claim every other: Stride {
+    if @admits_unit(format, width, height, other) { result is some(unit) and unit <= other }
+  }
+
+  var least = 1
   for i in 0..format.plane_count() {
-    unit = max(unit, @least_bytes(format, i, width).ceil_div(format.stride_units(i)))
+    invariant 1 <= least <= stride_limit
+    invariant every other: Stride { (least <= other) == @is_long_enough(format, width, other, i) }
+
+    least = max(least, @least_bytes(format, i, width).ceil_div(format.stride_units(i)))
   }
 
-  unit.round_up(try @unit_alignment(format, height)) * format.stride_units(plane)
+  Stride.of(least.round_up(try @unit_alignment(format, height)))
 }
 
 // Returns what the unit of one stride has to be a multiple of, or none if no stride could be.
 fn Demands.unit_alignment(self, format: Format, height: Side) -> Stride? {
+  claim every unit: Stride {
+    @aligns(format, height, unit, format.plane_count() - 1)
+      == (result is some(alignment) and unit % alignment == 0)
+  }
+
   // Some plane's stride is just the unit.
   var alignment = @alignment
 
   // With no gaps, only a wider stride can move the next plane to where it's aligned.
   padding = @gapless_padding else return alignment
   for i in 0..format.plane_count() - 1 {
+    invariant every unit: Stride { @aligns(format, height, unit, i) == (unit % alignment == 0) }
+
     units = format.padded_rows(i, height, padding) * format.stride_units(i)
     factor = least_factor(units, @plane_alignment)
     alignment = try Stride.of(least_common_multiple(alignment, factor))

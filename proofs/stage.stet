@@ -1,0 +1,217 @@
+// Why joined demands ask just what their stages do, and why no layout has smaller strides.
+
+part of stage
+
+// A layout with these strides satisfies the demands, if its planes are placed as early as they can
+// be.
+spec fn Demands.admits(self, format: Format, width: Side, height: Side, strides: Strides) -> Bool {
+  unit = strides[0] / format.stride_units(0)
+  not @needs_a_gap(format, height)
+    and (@fixed_stride is none or @fixed_stride == strides[0])
+    and (not @one_stride or @aligns(format, height, unit, format.plane_count() - 1))
+    and every i in 0..format.plane_count() {
+      bordered_row_size(format.block(i), width, @border) <= strides[i] <= @max_stride
+        and strides[i] % @alignment == 0
+        and (not @one_stride or strides[i] == unit * format.stride_units(i))
+    }
+}
+
+spec fn Demands.admits_unit(self, format: Format, width: Side, height: Side, unit: Int) -> Bool {
+  @is_long_enough(format, width, unit, format.plane_count())
+    and @aligns(format, height, unit, format.plane_count() - 1)
+}
+
+// With this unit, each of the first `count` planes has a stride that's long enough.
+spec fn Demands.is_long_enough(self, format: Format, width: Side, unit: Int, count: Int) -> Bool {
+  count <= format.plane_count() and every i in 0..count {
+    @least_bytes(format, i, width) <= unit * format.stride_units(i)
+  }
+}
+
+// With this unit the rows are aligned, and so is the end of each of the first `count` planes if
+// there can be no gap after it.
+spec fn Demands.aligns(self, format: Format, height: Side, unit: Int, count: Int) -> Bool {
+  if unit % @alignment != 0 or count > 2 { return false }
+  padding = @gapless_padding else return true
+  every i in 0..count {
+    unit * (rows_in_plane(format, i, height + padding) * format.stride_units(i)) % @plane_alignment
+      == 0
+  }
+}
+
+proof fn joins_exactly(before: Demands, stage: Stage, both: Demands, layout: Layout) {
+  spec padding = padded_height(stage, layout.height) - layout.height
+
+  require every n: Size {
+    (n % both.alignment == 0) == (n % before.alignment == 0 and n % stage.row_alignment == 0)
+  }
+
+  require both.border == before.border.union(stage.border)
+  require both.max_stride == min(before.max_stride, stage.max_stride)
+  require both.one_stride == (before.one_stride or stage.one_stride or stage.no_gaps)
+  require both.fixed_stride == (before.fixed_stride else stage.fixed_stride)
+  require stage.fixed_stride is none or stage.fixed_stride == both.fixed_stride
+  require both.padding == max(before.padding, padding), padding >= 0
+  require both.plane_alignment == max(before.plane_alignment, stage.plane_alignment)
+  require if stage.no_gaps {
+    both.gapless_padding is some(rows)
+      and rows == min(before.gapless_padding else rows, padding)
+      and (before.gapless_padding is not none or rows == padding)
+  } else {
+    both.gapless_padding == before.gapless_padding
+  }
+
+  claim if stage.accepts.has(layout.format) {
+    (satisfies(layout, before) and meets(layout, stage)) == satisfies(layout, both)
+  }
+
+  prove has_room(layout, both.border, both.max_stride)
+    == (has_room(layout, before.border, before.max_stride)
+      and has_room(layout, stage.border, stage.max_stride))
+  prove is_aligned(layout, both.alignment)
+    == (is_aligned(layout, before.alignment) and is_aligned(layout, stage.row_alignment))
+  prove has_rows_for(layout, layout.height + both.padding)
+    == (has_rows_for(layout, layout.height + before.padding)
+      and has_rows_for(layout, layout.height + padding))
+  larger_alignment_is_enough(layout, before.plane_alignment, stage.plane_alignment)
+  larger_alignment_is_enough(layout, stage.plane_alignment, before.plane_alignment)
+  if both.gapless_padding is some(rows) {
+    padding_fits(layout, layout.height + rows, layout.height + both.padding)
+  }
+}
+
+proof fn larger_alignment_is_enough(layout: Layout, a: PlaneAlignment, b: PlaneAlignment) {
+  claim if a <= b and has_aligned_planes(layout, b) { has_aligned_planes(layout, a) }
+
+  if a <= b and has_aligned_planes(layout, b) {
+    lower_power_divides(a, b)
+    prove every plane in layout.planes { plane.offset % a == 0 } by {
+      divides_in_turn(a, b, plane.offset)
+    }
+  }
+}
+
+// With no gaps at one padded height, there's no room for a larger one.
+proof fn padding_fits(layout: Layout, gapless: Int, padded: Int) {
+  claim if layout.planes.size > 1
+      and has_no_gaps(layout, gapless)
+      and has_rows_for(layout, padded) {
+    padded <= gapless
+  }
+
+  if layout.planes.size > 1 and has_no_gaps(layout, gapless) { room_fits(layout, gapless, 0) }
+}
+
+proof fn room_fits(layout: Layout, gapless: Int, i: Size) {
+  require i + 1 < layout.planes.size, has_no_gaps(layout, gapless)
+  claim layout.planes[i].room() <= rows_in_plane(layout.format, i, gapless)
+
+  plane = layout.planes[i]
+  prove layout.planes[i + 1].first_byte() == plane.at(0, rows_in_plane(layout.format, i, gapless))
+  prove plane.at(0, plane.room() - 1) < layout.planes[i + 1].first_byte()
+}
+
+proof fn needs_no_gap(demands: Demands, layout: Layout) {
+  require satisfies(layout, demands)
+  claim not demands.needs_a_gap(layout.format, layout.height)
+
+  if demands.gapless_padding is some(rows) and layout.planes.size > 1 {
+    padding_fits(layout, layout.height + rows, layout.height + demands.padding)
+    room_fits(layout, layout.height + rows, 0)
+    if layout.planes.size > 2 { room_fits(layout, layout.height + rows, 1) }
+  }
+}
+
+proof fn reaches_least_bytes(demands: Demands, layout: Layout) {
+  require satisfies(layout, demands)
+  claim every i, plane in layout.planes {
+    demands.least_bytes(layout.format, i, layout.width) <= plane.stride
+  }
+}
+
+proof fn has_aligned_unit(demands: Demands, layout: Layout) {
+  spec format = layout.format
+  spec unit = layout.planes[0].stride / format.stride_units(0)
+
+  require satisfies(layout, demands), demands.one_stride
+
+  claim every i, plane in layout.planes { plane.stride == unit * format.stride_units(i) }
+  claim demands.admits_unit(format, layout.width, layout.height, unit)
+
+  reaches_least_bytes(demands, layout)
+  prove every i, plane in layout.planes { plane.stride == unit * format.stride_units(i) }
+  prove unit == layout.planes[0].stride or unit == layout.planes[1].stride
+  prove unit % demands.alignment == 0
+  if demands.gapless_padding is some(padding) {
+    prove every i in 0..layout.planes.size - 1 {
+      unit * (rows_in_plane(format, i, layout.height + padding) * format.stride_units(i))
+          % demands.plane_alignment
+        == 0
+    } by {
+      rows = rows_in_plane(format, i, layout.height + padding)
+      prove unit * (rows * format.stride_units(i)) == rows * layout.planes[i].stride
+      adds_a_multiple(
+        layout.planes[i].offset,
+        rows * layout.planes[i].stride,
+        demands.plane_alignment,
+      )
+    }
+  }
+}
+
+proof fn adds_a_multiple(a: Int, b: Int, alignment: Int) {
+  require a >= 0, b >= 0, alignment >= 1, a % alignment == 0
+  claim ((a + b) % alignment == 0) == (b % alignment == 0)
+}
+
+// The layout is the one that `Layout.with_strides` returns.
+proof fn is_satisfied(
+  demands: Demands,
+  layout: Layout,
+  strides: Strides,
+  alignment: BufferAlignment,
+) {
+  require demands.admits(layout.format, layout.width, layout.height, strides)
+  require every n: Size {
+    (n % alignment == 0) == (n % demands.alignment == 0 and n % demands.plane_alignment == 0)
+  }
+
+  require layout.border == demands.border
+  require every i, plane in layout.planes {
+    plane.offset % alignment == 0
+      and plane.stride == strides[i]
+      and plane.rows + plane.padding_rows
+        == rows_in_plane(layout.format, i, layout.height + demands.padding)
+      and 0 <= plane.first_byte() - end_of_planes(layout.planes, i) < alignment
+  }
+
+  claim satisfies(layout, demands)
+
+  prove has_room(layout, demands.border, demands.max_stride)
+  prove is_aligned(layout, demands.alignment)
+  prove has_aligned_planes(layout, demands.plane_alignment)
+  prove has_rows_for(layout, layout.height + demands.padding)
+  prove not demands.one_stride or has_one_stride(layout)
+
+  if demands.gapless_padding is some(padding) and layout.planes.size > 1 {
+    prove padding == demands.padding and layout.border.top == 0 and layout.border.left == 0
+    prove every i in 1..layout.planes.size {
+      layout.planes[i].offset
+        == layout.planes[i - 1].at(0, rows_in_plane(layout.format, i - 1, layout.height + padding))
+    } by {
+      (before, plane) = (layout.planes[i - 1], layout.planes[i])
+      rows = rows_in_plane(layout.format, i - 1, layout.height + padding)
+      unit = strides[0] / layout.format.stride_units(0)
+      prove before.room() == rows and plane.first_byte() == plane.offset
+      prove end_of_planes(layout.planes, i) == before.at(0, rows)
+      prove rows * before.stride == unit * (rows * layout.format.stride_units(i - 1))
+      prove rows * before.stride % demands.plane_alignment == 0
+      divides_in_turn(demands.alignment, before.stride, rows * before.stride)
+      adds_a_multiple(before.offset, rows * before.stride, demands.alignment)
+      adds_a_multiple(before.offset, rows * before.stride, demands.plane_alignment)
+      end: Size = before.at(0, rows)
+      prove end % alignment == 0
+      adds_a_multiple(end, plane.offset - end, alignment)
+    }
+  }
+}
