@@ -173,6 +173,12 @@ pub spec fn end_of_planes(planes: [Plane], count: Int) -> Int {
   last.at(0, last.rows + max(last.bottom, last.padding_rows))
 }
 
+// Each plane's last row has a whole stride, before the next plane or the buffer's end.
+pub spec fn has_whole_strides(layout: Layout) -> Bool {
+  layout.size == end_of_planes(layout.planes, layout.planes.size)
+    and every i, plane in layout.planes { end_of_planes(layout.planes, i) <= plane.first_byte() }
+}
+
 // Returns the layout with no padding, which is how a raw video file holds a frame.
 pub fn Layout.tight(format: Format, width: Side, height: Side) -> Layout {
   claim result.holds(format, width, height) and result.border == Border {}

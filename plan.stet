@@ -4,8 +4,8 @@
 // each stretch as long as possible, and one pass from the first stage finds the fewest.
 
 import ./format { Format, Sampling, keeps_color }
-import ./layout { BufferAlignment, CropError, Layout, Rect, Side, allows_crop }
-import ./stage { Demands, Stage, meets, satisfies }
+import ./layout { BufferAlignment, CropError, Layout, Rect, Side, allows_crop, has_whole_strides }
+import ./stage { Demands, Stage, is_no_wider, meets, satisfies }
 
 must not panic
 
@@ -271,10 +271,22 @@ spec fn serves(stretch: Stretch, stages: [Stage], width: Side, height: Side) -> 
     and stretch.layout.width == width
     and stretch.layout.height == height
     and can_share(stretch.layout, stages, stretch.start, stretch.end)
+    and has_whole_strides(stretch.layout)
+    and has_least_strides(stretch.layout, stages, stretch.start, stretch.end)
     and every i in stretch.start..stretch.end {
       stretch.buffer_alignment % stages[i].row_alignment == 0
         and stretch.buffer_alignment % stages[i].plane_alignment == 0
     }
+}
+
+// No layout in the same format that these stages can share has a smaller stride, in any plane.
+spec fn has_least_strides(layout: Layout, stages: [Stage], start: Int, end: Int) -> Bool {
+  every other: Layout {
+    if other.holds(layout.format, layout.width, layout.height)
+        and can_share(other, stages, start, end) {
+      is_no_wider(layout, other)
+    }
+  }
 }
 
 spec fn can_share(layout: Layout, stages: [Stage], start: Int, end: Int) -> Bool {

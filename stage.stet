@@ -5,7 +5,7 @@ part proofs/stage
 import ./format { Format, Pixels, Sampling, is_color_stride, rows_in_plane }
 import ./layout {
   Border, BufferAlignment, Layout, PlaneAlignment, Side, Stride, Strides, bordered_row_size,
-  end_of_planes, stride_limit,
+  end_of_planes, has_whole_strides, stride_limit,
 }
 import ./multiples { divides_in_turn, least_common_multiple, least_factor, lower_power_divides }
 
@@ -87,7 +87,7 @@ fn follows_first_offset(layout: Layout, padding: Pixels) -> Bool {
 internal fn Stage.keeping(self, detail: Sampling) -> Stage {
   claim result.row_alignment == @row_alignment and result.plane_alignment == @plane_alignment
   claim every layout: Layout {
-    if meets(layout, result) { meets(layout, self) }
+    meets(layout, result) == (meets(layout, self) and result.accepts.has(layout.format))
   }
 
   Stage { ..self, accepts: @accepts.filter(format => format.sampling.is_at_least(detail)) }
@@ -264,7 +264,7 @@ internal fn Demands.buffer_alignment(self) -> BufferAlignment {
 // Returns a layout that satisfies the demands, or none if there isn't one in this format.
 internal fn Demands.layout(self, format: Format, width: Side, height: Side) -> Layout? {
   claim if result is some(layout) {
-    layout.holds(format, width, height) and satisfies(layout, self)
+    layout.holds(format, width, height) and satisfies(layout, self) and has_whole_strides(layout)
   }
 
   claim every other: Layout {
