@@ -8,6 +8,7 @@ import ./framebuf {
   Component, Layout, Plan, Plane, Rect, Side, Stage, bordered_row, fill_borders, repack, row,
 }
 import ./layout { allows_crop, rows_are_apart }
+import ./stage { padded_height }
 
 // A row is the bytes that its plane says, and writing it changes no others.
 pub fn write_row(edit buffer: [u8], plane: Plane, y: Int, bytes: [u8]) {
@@ -73,6 +74,107 @@ pub fn planned_crop_is_in_the_picture(stages: [Stage], width: Side, height: Side
   }
 
   Plan(stages, width, height).check_crop(rect)
+}
+
+// A device finds every sample of a layout that it can use. Of the offsets and strides, it's given
+// only those that its demands don't let it work out.
+pub proof fn device_finds_every_sample(
+  device: Stage,
+  layout: Layout,
+  padded: Int,
+  component: Component,
+  x: Int,
+  y: Int,
+) {
+  require device.can_use(layout), is_rounded_up(layout.height, device.height_multiple, padded)
+  require 0 <= x < layout.width, 0 <= y < layout.height
+
+  spec channel = layout.format.channel(component)
+  spec sampling = layout.format.sampling_of(component)
+  claim layout.sample_offset(component, x, y)
+    == device_row(device, layout, padded, channel.plane, y / sampling.down)
+      + channel.first
+      + x / sampling.across * channel.step
+
+  device_finds_the_plane(device, layout, padded, channel.plane)
+}
+
+// A device may write the whole stride of each of its padding rows. Byte x of such a row is inside
+// the buffer, and is neither picture nor any part of another plane.
+pub proof fn padding_rows_touch_nothing(
+  device: Stage,
+  layout: Layout,
+  padded: Int,
+  i: Size,
+  x: Int,
+  y: Int,
+) {
+  require device.can_use(layout), is_rounded_up(layout.height, device.height_multiple, padded)
+  require i < layout.planes.size, 0 <= x < device_stride(device, layout, i)
+  require rows_in_plane(layout.format, i, layout.height)
+    <= y
+    < rows_in_plane(layout.format, i, padded)
+
+  spec at = device_row(device, layout, padded, i, y) + x
+  claim 0 <= at < layout.size and not layout.is_in_picture(at)
+  claim every j, other in layout.planes {
+    if j != i { not other.has_byte(at) and not is_in_padding_rows(other, at) }
+  }
+
+  device_finds_the_plane(device, layout, padded, i)
+  plane = layout.planes[i]
+  prove plane.rows <= y < plane.room()
+  prove plane.at(0, plane.rows) <= at < plane.at(0, plane.room())
+  prove plane.first_byte() <= at
+  prove every j, other in layout.planes {
+    if j != i {
+      at < other.first_byte() or (other.end_byte() <= at and not is_in_padding_rows(other, at))
+    }
+  }
+}
+
+spec fn is_rounded_up(height: Int, multiple: Side, padded: Int) -> Bool {
+  height <= padded < height + multiple and padded % multiple == 0
+}
+
+spec fn is_in_padding_rows(plane: Plane, at: Int) -> Bool {
+  plane.at(0, plane.rows) <= at < plane.at(0, plane.rows + plane.padding_rows)
+}
+
+// What a device takes plane i's stride to be.
+spec fn device_stride(device: Stage, layout: Layout, i: Size) -> Int {
+  first = device.fixed_stride else layout.planes[0].stride
+  if i == 0 { return first }
+  if not device.one_stride and not device.no_gaps { return layout.planes.get(i)?.stride else 0 }
+  match layout.format {
+    :i420 | :yv12 | :i422 => first / 2
+    :nv24 => first * 2
+    else => first
+  }
+}
+
+// Where a device whose padded height is `padded` takes row y of plane i to start.
+spec fn device_row(device: Stage, layout: Layout, padded: Int, i: Size, y: Int) -> Int {
+  second = layout.planes[0].offset + padded * device_stride(device, layout, 0)
+  third = second + rows_in_plane(layout.format, 1, padded) * device_stride(device, layout, 1)
+  told = layout.planes.get(i)?.offset else 0
+  offset = if i == 0 or not device.no_gaps { told } else if i == 1 { second } else { third }
+  offset + y * device_stride(device, layout, i)
+}
+
+proof fn device_finds_the_plane(device: Stage, layout: Layout, padded: Int, i: Size) {
+  require device.can_use(layout), is_rounded_up(layout.height, device.height_multiple, padded)
+  require i < layout.planes.size
+
+  claim device_stride(device, layout, i) == layout.planes[i].stride
+  claim every y: Int {
+    device_row(device, layout, padded, i, y) == layout.planes[i].at(0, y)
+  }
+
+  claim rows_in_plane(layout.format, i, padded) <= layout.planes[i].room()
+
+  prove padded == padded_height(device, layout.height)
+  prove every j, plane in layout.planes { device_stride(device, layout, j) == plane.stride }
 }
 
 // A copy never changes brightness, and never changes color unless the target has less room for it.
