@@ -230,3 +230,20 @@ test "cutting rows off a picture opens a gap, and leaves no padding rows" {
   expect users(whole.crop(Rect { x: 0, y: 0, width: 1920, height: 1072 })) == (false, true)
   expect users(whole.crop(Rect { x: 0, y: 0, width: 1920, height: 1064 })) == (false, false)
 }
+
+test "the largest of every demand doesn't overflow" {
+  device = Stage {
+    ..taking([:i444]),
+    border: Border { right: 65_536, bottom: 65_534 },
+    fixed_stride: 0x7ff0_0000,
+    height_multiple: 65_535,
+    plane_alignment: 2_097_152,
+    no_gaps: true,
+  }
+
+  expect shared([device], 65_536, 65_536).size == 3 * 131_070 * 0x7ff0_0000
+
+  // Only a stride of twice the largest would have its rows and its planes aligned.
+  unaligned = Stage { ..gapless, row_alignment: 0x7fff_ffff, plane_alignment: 2 }
+  expect Plan([unaligned], 1, 1) fails Unusable { .. }
+}

@@ -1,5 +1,5 @@
 // Runs the widest and the tallest pictures, and an 8K one, through every family of formats and
-// back.
+// back, with borders and then as a device would have them.
 import framebuf { Border, Component, Format, Layout, Plan, Side, Stage }
 
 fn pattern(component: Component, x: Int, y: Int) -> u8 {
@@ -25,14 +25,21 @@ fn painted(layout: Layout) -> List<u8> {
   buffer
 }
 
-fn survives(formats: [Format], width: Side, height: Side) -> Bool {
-  stages = formats.map(format => Stage {
-    name: format.name,
-    accepts: [format],
-    row_alignment: 64,
-    border: Border.all(8),
-  })
+const framed = Stage { name: "framed", accepts: [], row_alignment: 64, border: Border.all(8) }
 
+// The tallest picture is padded to 131,070 rows.
+const device = Stage {
+  name: "device",
+  accepts: [],
+  border: Border { right: 8, bottom: 8 },
+  height_multiple: 65_535,
+  plane_alignment: 256,
+  no_gaps: true,
+}
+
+fn survives(demands: Stage, width: Side, height: Side) -> Bool {
+  formats: List<Format> = [:yuyv, :nv24, :nv21, :i444, :uyvy, :yv12]
+  stages = formats.map(format => Stage { ..demands, accepts: [format] })
   var layout = Layout.tight(:i420, width, height), buffer = painted(layout)
   for stretch in Plan(stages, width, height).stretches {
     var next = stretch.layout.new_buffer()
@@ -60,9 +67,25 @@ fn survives(formats: [Format], width: Side, height: Side) -> Bool {
 
 fn main() -> u8 {
   var is_right = true
-  for (width, height) in [(65_536, 129), (129, 65_536), (7680, 4320)] {
-    if not survives([:yuyv, :nv24, :nv21, :i444, :uyvy, :yv12], width, height) {
-      Log.line("a {width}x{height} picture was changed")
+  paged = Stage {
+    ..device,
+    name: "paged",
+    height_multiple: 16,
+    plane_alignment: 2_097_152,
+    no_gaps: false,
+    one_stride: true,
+  }
+
+  for (demands, width, height) in [
+    (framed, 65_536, 129),
+    (framed, 129, 65_536),
+    (framed, 7680, 4320),
+    (device, 129, 65_536),
+    (paged, 65_536, 129),
+    (paged, 7680, 4320),
+  ] {
+    if not survives(demands, width, height) {
+      Log.line("a {width}x{height} picture was changed in a {demands.name} stage's layouts")
       is_right = false
     }
   }
