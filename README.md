@@ -38,6 +38,13 @@ demo/main.stet is a longer program, which passes a frame through all three stage
 | `row_alignment` | In every plane, each row of the picture starts at a multiple of this many bytes. It needn't be a power of two |
 | `border` | At least this many pixels of room on each side |
 | `max_stride` | No plane's rows are more than this many bytes apart |
+| `one_stride` | The color planes' stride is half of the brightness plane's in I420, YV12 and I422, equal to it in NV12, NV21, NV16 and I444, and double in NV24 |
+| `fixed_stride` | The first plane's stride is exactly this |
+| `height_multiple` | Each plane has room for its rows at the stage's padded height, which is the picture's rounded up to this multiple |
+| `plane_alignment` | Each plane's first picture byte is at a multiple of this power of two |
+| `no_gaps` | One stride, no top or left border, and each later plane starts right after the rows that the one before has at this stage's padded height |
+
+Only `name` and `accepts` have to be given. `one_stride` and `no_gaps` ask nothing of YUYV or UYVY.
 
 | Color samples | A plane each for Y, U and V | Y, and then U with V | One plane |
 |-|-|-|-|
@@ -45,7 +52,31 @@ demo/main.stet is a longer program, which passes a frame through all three stage
 | 4:2:2 | `:i422` | `:nv16` | `:yuyv`, `:uyvy` |
 | 4:4:4 | `:i444` | `:nv24` | |
 
-A sample is one byte. A side has 1 to 65,536 pixels, as in AV1 and VP9, and a border 0 to 65,536. An alignment or a stride is from 1 to 2^31 - 1. A number outside its range panics, so test one from outside with `Side.of(n)`, `Pixels.of(n)` or `Stride.of(n)`.
+A sample is one byte. A side has 1 to 65,536 pixels, as in AV1 and VP9, and a border 0 to 65,536. A height multiple has the range of a side. A row alignment or a stride is from 1 to 2^31 - 1, and a plane alignment is a power of two up to 2,097,152. A number outside its range panics, so test one from outside with `Side.of(n)`, `Pixels.of(n)`, `Stride.of(n)` or `PlaneAlignment.of(n)`.
+
+## A device that finds the planes itself
+This encoder is told one address and one stride. It rounds the height up to 16 rows, halves the stride for the color planes, and expects each plane right after the one before.
+
+```stet
+import video/framebuf { Plan, Stage }
+
+fn main() {
+  camera = Stage { name: "camera", accepts: [:i420], row_alignment: 64 }
+  encoder = Stage { name: "encoder", accepts: [:i420], no_gaps: true, height_multiple: 16 }
+
+  // The camera alone would get strides of 832, 448 and 448. With 896, the two can share a buffer.
+  layout = Plan([camera, encoder], 800, 600).layout_for(1)
+  (offset, stride) = (layout.planes[0].offset, layout.planes[0].stride)
+  Console.print("Tell the encoder {offset} and {stride}")  // 0 and 896
+
+  // What it works out from those is where the planes are.
+  u = offset + stride * 608
+  v = u + stride / 2 * 304
+  Console.print("{u == layout.planes[1].offset and v == layout.planes[2].offset}")  // true
+}
+```
+
+The 8 rows below the brightness, and the 4 below each color, are their plane's `padding_rows`. The encoder may write them. They aren't picture, so a copy leaves them alone, but they can double as another stage's bottom border.
 
 ## Calls
 | Call | What it does |
@@ -53,20 +84,20 @@ A sample is one byte. A side has 1 to 65,536 pixels, as in AV1 and VP9, and a bo
 | `Plan(stages, width, height)` | Divides the stages into `stretches`, each with a `start`, an `end` and a `layout`. It fails with `Unusable` if a stage can't take the picture even by itself |
 | `plan.layout_for(i)`, `plan.copies()` | The layout that stage i receives, and the copies for each frame |
 | `plan.loses_color()` | Whether a copy goes to a format with fewer color samples |
-| `layout.size`, `layout.planes` | The bytes in a buffer, and each plane's `offset`, `stride`, `row_size` and `rows` |
+| `layout.size`, `layout.planes` | The bytes in a buffer, and each plane's `offset`, `stride`, `row_size`, `rows` and `padding_rows` |
 | `Layout.tight(format, width, height)` | The layout with no padding, as in a raw video file |
 | `layout.sample_offset(:u, x, y)` | Where a pixel's Y, U or V is, in any format |
 | `PlaneView(buffer, layout, i)` | Reads plane i in place, by `row(y)` or `bordered_row(y)` |
 | `framebuf.row(edit buffer, plane, y)` | A row to write in place. There's a `bordered_row` too |
 | `layout.crop(rect)` | The layout of part of the same buffer. It fails with `:empty`, `:outside_picture` or `:splits_color` |
 | `layout.check_crop(rect)`, `plan.check_crop(rect)` | Just the check, for one layout or for every stretch |
-| `stage.can_use(layout)` | Whether a layout meets a stage's demands. Ask before you hand it a crop, which has no border and may not be aligned |
+| `stage.can_use(layout)` | Whether a layout meets a stage's demands. Ask before you hand it a crop, which has no border or padding rows, may not be aligned, and may have gaps |
 | `framebuf.repack(source, layout, edit target, layout)` | Copies a picture between any two layouts of one size, including crops |
 | `framebuf.fill_borders(edit buffer, layout)` | Repeats the picture's edges into its borders. Nothing else fills them |
 
-The buffers are yours, and any with at least `layout.size` bytes will do. **Offsets are aligned from the buffer's start.** If a device needs aligned addresses, get its buffer from an allocator that can place it at a multiple of the stretch's `buffer_alignment`. `new_buffer()` doesn't promise that.
+The buffers are yours, and any with at least `layout.size` bytes will do. **Offsets are aligned from the buffer's start.** If a device needs aligned addresses, get its buffer from an allocator that can place it at a multiple of the stretch's `buffer_alignment`, which covers its stages' row and plane alignments. `new_buffer()` doesn't promise that.
 
-**Each plane has its own stride.** A color plane's can't be worked out from the brightness plane's, even in NV12, so give a device every plane's `offset` and `stride`.
+**Each plane has its own stride, unless a stage says otherwise.** Without `one_stride` or `no_gaps`, a color plane's can't be worked out from the brightness plane's, even in NV12. Without `no_gaps`, nor can its offset.
 
 ## Speed
 On one core of a recent Xeon, a copy of a 1080p frame takes about 0.25 ms from YUYV to NV12, where a plain block copy of the result takes 0.22 ms. The slowest pair of formats takes about 0.8 ms. Planning 100,000 stages takes 30 ms. To measure yours, build bench/main.stet with `stet build bench/main.stet -o tmp/bench`, and run that.
@@ -76,25 +107,31 @@ These hold for every format, size and layout. They're claimed on the functions t
 
 **Plans**
 - A plan gives every stage a layout that meets all of its demands, and `can_use` says exactly whether a layout does.
+- No layout in the same format that a stretch's stages could share has a smaller stride in any plane. Each plane's last row, padding or not, has a whole stride.
+- A stretch's `buffer_alignment` is a multiple of each of its stages' row and plane alignments.
 - `copies()` counts every change of layout from one stage to the next, and no other layouts need fewer changes.
 - A pipeline is refused only if some stage can use no layout at all, and `Unusable` has such a stage's index and name.
 - `loses_color()` is true exactly when some stretch has fewer color samples than the one before it.
 
-"Fewer" and "no layout" only cover layouts of this package's kind. Their planes lie one after another, each border is rounded up to whole color samples, and left and right borders never share bytes. A buffer that's arranged by hand can sometimes save a copy, or fit a stage that's refused here. NOTES.md has examples.
+"Fewer" and "no layout" only cover layouts of this package's kind. Their planes lie one after another, each border is rounded up to whole color samples, left and right borders never share bytes, and rows below the picture have a whole stride. A buffer that's arranged by hand can sometimes save a copy, or fit a stage that's refused here.
+
+**Devices.** These hold for any layout that a stage `can_use`, which includes the one that a plan gives it.
+- With `no_gaps`, it finds every sample from its demands, the first plane's offset and that plane's stride. With only `one_stride`, it does if it's also told each plane's offset.
+- Its padding rows, each a whole stride long, are inside the buffer. They share no byte with the picture, or with another plane's rows, borders or padding rows.
 
 **Layouts, views and crops**
 - In every layout, including a crop's, the rows and their borders are inside the buffer, and no two share a byte.
 - `Layout.tight` has the format and size that you asked for, and no padding. `new_buffer()` has `layout.size` zeros.
 - A view's `row(y)` and `bordered_row(y)` are the bytes of row y. So are `framebuf.row` and `framebuf.bordered_row`, and writing one changes no other byte.
 - `sample_offset` is in the pixel's row of the component's plane, and goes from left to right. Two calls give the same byte exactly when they name the same sample.
-- A crop is allowed exactly when it has pixels, is inside the picture, and has no edge between two pixels that share a color sample. Each of its pixels is the one that was asked for.
+- A crop is allowed exactly when it has pixels, is inside the picture, and has no edge between two pixels that share a color sample. Each of its pixels is the one that was asked for, and it has no border or padding rows.
 - A plan allows a crop exactly when it has pixels, is inside the picture, and is allowed by every stretch's layout.
 
 **Copies and borders**
 - A copy is refused exactly when the pictures' sizes differ or a buffer is too short, and then it writes nothing.
 - Otherwise every pixel keeps its brightness, and keeps its color unless the target has fewer color samples. Then it gets the mean of the pixels that share its sample, with a half rounded up.
 - A copy changes no byte outside the picture's rows. A copy into a crop changes no pixel outside the crop.
-- `fill_borders` is refused exactly when the buffer is too short, and then it writes nothing. Otherwise each sample in a border becomes the picture's nearest one, and the picture's pixels and the padding stay as they were.
+- `fill_borders` is refused exactly when the buffer is too short, and then it writes nothing. Otherwise each sample in a border becomes the picture's nearest one, and the picture's pixels stay as they were. So does all padding, apart from padding rows that are also border.
 
 **Panics.** Nothing in the package can panic or overflow, given arguments in range. Planning, copying and filling always end. Running out of memory isn't covered, and a copy allocates a few rows of scratch space on each call.
 
@@ -102,13 +139,13 @@ The proofs take format.stet's description of the formats as given: how many plan
 
 ## What's only tested
 - That description of the formats, against sizes and byte orders that were written out by hand.
-- Which plan is chosen among those with the fewest copies, that its strides, borders and alignment are no larger than they need be, and that `Unusable` names the first stage at fault. Those are compared with a slow model.
-- That a plan's layouts waste no space between or after their planes, against sizes that were worked out by hand.
+- Which plan is chosen among those with the fewest copies, that its offsets, size, borders and alignment are no larger than they need be, and that `Unusable` names the first stage at fault. Those are compared with a slow model.
+- That a pipeline with none of the five demands from `one_stride` to `no_gaps` is planned as it was before they were added, against the same model and sizes that were worked out by hand.
 - Which reason a refused crop or copy gives, and the numbers and words in a failure.
 
 Copies and borders are also compared with plain versions that go a sample at a time, and test/large.stet runs the widest and tallest pictures through a real build.
 
 ## What's checked at run time
-An argument that's out of range panics, before anything is written. That means a side, border, alignment or stride, the number of a stage, plane or row, a pixel given to `sample_offset`, or a buffer that's too short for the row that `framebuf.row` or `framebuf.bordered_row` is asked for.
+An argument that's out of range panics, before anything is written. That means a side, border, height multiple, alignment or stride, the number of a stage, plane or row, a pixel given to `sample_offset`, or a buffer that's too short for the row that `framebuf.row` or `framebuf.bordered_row` is asked for.
 
 Nothing checks a buffer's address, or that you pass a buffer with the layout that it was written in.
