@@ -52,8 +52,6 @@ proof fn is_least_factor(n: Int, size: Int, alignment: Int, multiple: Int, produ
   claim multiple / size >= 1 and (n % (multiple / size) == 0) == (product % alignment == 0)
 
   factor = multiple / size
-  prove product % size == 0
-  prove (product % multiple == 0) == (product % alignment == 0)
   division_is_unique(product, multiple, n / factor, n % factor * size)
 }
 

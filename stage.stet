@@ -212,21 +212,10 @@ internal fn Demands.joined_by(self, stage: Stage, height: Side) -> Demands? {
     prove layout.planes[0].stride % alignment == 0
   }
 
-  prove alignment % @alignment == 0 and alignment % stage.row_alignment == 0
-  prove every n: Stride {
-    if @alignment % n == 0 { alignment % n == 0 }
-  } by {
-    divides_in_turn(n, @alignment, alignment)
-  }
-
+  // The larger of two powers of two is a multiple of both.
   plane_alignment = max(@plane_alignment, stage.plane_alignment)
   proof lower_power_divides(@plane_alignment, plane_alignment)
   proof lower_power_divides(stage.plane_alignment, plane_alignment)
-  prove every n: Stride {
-    if @plane_alignment % n == 0 { plane_alignment % n == 0 }
-  } by {
-    divides_in_turn(n, @plane_alignment, plane_alignment)
-  }
 
   padding = stage.padding(height)
   Demands {
@@ -253,9 +242,6 @@ internal fn Demands.buffer_alignment(self) -> BufferAlignment {
 
   claim every n: Stride {
     if @alignment % n == 0 or @plane_alignment % n == 0 { result % n == 0 }
-  } by {
-    if @alignment % n == 0 { divides_in_turn(n, @alignment, result) }
-    if @plane_alignment % n == 0 { divides_in_turn(n, @plane_alignment, result) }
   }
 
   least_common_multiple(@alignment, @plane_alignment)

@@ -65,16 +65,14 @@ proof fn joins_exactly(before: Demands, stage: Stage, both: Demands, layout: Lay
     (satisfies(layout, before) and meets(layout, stage)) == satisfies(layout, both)
   }
 
-  prove has_room(layout, both.border, both.max_stride)
-    == (has_room(layout, before.border, before.max_stride)
-      and has_room(layout, stage.border, stage.max_stride))
   prove is_aligned(layout, both.alignment)
     == (is_aligned(layout, before.alignment) and is_aligned(layout, stage.row_alignment))
-  prove has_rows_for(layout, layout.height + both.padding)
-    == (has_rows_for(layout, layout.height + before.padding)
-      and has_rows_for(layout, layout.height + padding))
+
+  // Either plane alignment may be the larger.
   larger_alignment_is_enough(layout, before.plane_alignment, stage.plane_alignment)
   larger_alignment_is_enough(layout, stage.plane_alignment, before.plane_alignment)
+
+  // If two stages with no gaps have different padded heights, the larger one's rows don't fit.
   if both.gapless_padding is some(rows) {
     padding_fits(layout, layout.height + rows, layout.height + both.padding)
   }
@@ -82,13 +80,6 @@ proof fn joins_exactly(before: Demands, stage: Stage, both: Demands, layout: Lay
 
 proof fn larger_alignment_is_enough(layout: Layout, a: PlaneAlignment, b: PlaneAlignment) {
   claim if a <= b and has_aligned_planes(layout, b) { has_aligned_planes(layout, a) }
-
-  if a <= b and has_aligned_planes(layout, b) {
-    lower_power_divides(a, b)
-    prove every plane in layout.planes { plane.offset % a == 0 } by {
-      divides_in_turn(a, b, plane.offset)
-    }
-  }
 }
 
 // With no gaps at one padded height, there's no room for a larger one.
@@ -102,13 +93,10 @@ proof fn padding_fits(layout: Layout, gapless: Int, padded: Int) {
   if layout.planes.size > 1 and has_no_gaps(layout, gapless) { room_fits(layout, gapless, 0) }
 }
 
+// With no gaps, a plane's border and padding rows end by where the next plane starts.
 proof fn room_fits(layout: Layout, gapless: Int, i: Size) {
   require i + 1 < layout.planes.size, has_no_gaps(layout, gapless)
   claim layout.planes[i].room() <= rows_in_plane(layout.format, i, gapless)
-
-  plane = layout.planes[i]
-  prove layout.planes[i + 1].first_byte() == plane.at(0, rows_in_plane(layout.format, i, gapless))
-  prove plane.at(0, plane.room() - 1) < layout.planes[i + 1].first_byte()
 }
 
 proof fn needs_no_gap(demands: Demands, layout: Layout) {
@@ -118,6 +106,8 @@ proof fn needs_no_gap(demands: Demands, layout: Layout) {
   if demands.gapless_padding is some(rows) and layout.planes.size > 1 {
     padding_fits(layout, layout.height + rows, layout.height + demands.padding)
     room_fits(layout, layout.height + rows, 0)
+
+    // The second plane's border has to fit too, if there's a third.
     if layout.planes.size > 2 { room_fits(layout, layout.height + rows, 1) }
   }
 }
