@@ -1,7 +1,7 @@
 # Notes
 
 ## Open questions
-- **Does a device touch the whole stride of a crop's last row?** It's taken to touch only the row's own bytes, so `can_use` may allow a crop that starts part of the way along the picture's rows, even for a stage with no gaps. If such a crop reaches the picture's bottom, a whole stride from its last row's start runs past the plane. The layouts in a plan always have that room.
+- **Does a reported padding row need a whole stride?** It's taken to, since a device may write all of one (rule 9), and the owner has only said that a picture's row needn't. So a report is refused if its last padding row is cut short by the next plane or the buffer's end, as when the picture starts part of the way along the driver's rows. The same report is taken without its padded height.
 
 ## Rules that must always hold
 1. Every stage gets a layout that meets all of its demands: arrangement, row alignment, borders, largest stride, one stride, fixed stride, height multiple, plane alignment and no gaps.
@@ -14,6 +14,8 @@
 8. No call panics or runs forever, given arguments in range.
 9. A device that works out the planes' places from its demands, the first plane's offset and that plane's stride finds every sample where the layout has it. Writing its padding rows never touches the picture, another plane or anything outside the buffer.
 10. The five demands of such a device (one stride, fixed stride, height multiple, plane alignment and no gaps) have no effect on a pipeline that states none of them.
+11. A layout made from a report has every sample just where the report puts it. It has exactly the reported offsets, strides and size, and no border.
+12. A report may hold any whole numbers. One that the package can't take is refused, with a reason that a program can tell from the others.
 
 ## Other rules
 - Among plans with the fewest copies, one is chosen that keeps the color detail of the first stage's favorite format, or as much of it as any can. After that each stretch is as long as possible, in the format that its first stage lists first.
@@ -21,7 +23,11 @@
 - Memory never outweighs a copy. Stages share a buffer whenever some layout meets all of their demands, even if its stride is wider than any of them needs alone. Alignments of 4096 and 1000 give a 1080p NV12 frame 829 MB, and only a largest or a fixed stride prevents that.
 - Of the layouts that a stretch could share, it gets the one with the least strides, and then the least offsets.
 - Any two formats are one copy apart. That includes I420 and YV12, and a change of color resolution, which may lose color detail.
-- Planes lie in the format's order, and the last row of each, padding or not, has a whole stride.
+- Planes lie in the format's order. In a plan's layouts the last row of each, padding or not, has a whole stride. In a crop or a reported layout, the picture's last row needn't.
+- A device touches only the bytes of a picture's row and its borders, and not the rest of that row's stride, in a crop or anywhere else. So `can_use` doesn't ask for room after the picture's last row.
+- A reported padded height is from the picture's height to 65,536 more, and gives each plane the padding rows that it would have at that height. Without one a plane has none, whatever gap follows it.
+- A reported plane has to end before the next one starts, so two planes whose rows lie side by side are refused, though they share no byte.
+- A reported stride has to hold a row, even in a plane that has only one.
 - Alignment counts from the buffer's start. A stretch's `buffer_alignment` is the least common multiple of its stages' row and plane alignments, so it can be larger than any stride.
 - Stages that share a buffer get the widest of their borders on each side. Left and right borders never share bytes.
 - A border is rounded up to whole color samples in a plane that has color, so one after an odd width has its own color sample.
