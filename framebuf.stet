@@ -30,6 +30,9 @@ pub type PlaneAlignment = layout.PlaneAlignment
 pub type BufferAlignment = layout.BufferAlignment
 pub type Rect = layout.Rect
 pub type CropError = layout.CropError
+pub type Report = layout.Report
+pub type ReportedPlane = layout.ReportedPlane
+pub type ReportError = layout.ReportError
 
 pub type Stage = stage.Stage
 pub type Plan = plan.Plan

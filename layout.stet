@@ -1,6 +1,6 @@
 // Says where each row of a picture lies in a buffer. A layout holds no pixels.
 
-part crop
+part crop, report
 
 import ./format { Block, Component, Format, Pixels, RowBytes, Sharing, bytes_in_row, rows_in_plane }
 

@@ -1,0 +1,158 @@
+// Layouts that drivers report, worked by hand.
+
+import ./framebuf {
+  Border, Format, Layout, PlaneView, Rect, Report, ReportError, ReportedPlane, Stage, fill_borders,
+  repack,
+}
+
+// Takes each plane's offset and stride.
+fn planes(places: [(Int, Int)]) -> List<ReportedPlane> {
+  places.map(((offset, stride)) => ReportedPlane { offset, stride })
+}
+
+const decoded = Report {
+  format: :nv12,
+  width: 1920,
+  height: 1080,
+  planes: planes([(0, 1920), (2_088_960, 1920)]),
+  size: 3_133_440,
+}
+
+// It has a gap before each plane, and its last row ends where the buffer does.
+const scattered = Report {
+  format: :i420,
+  width: 4,
+  height: 2,
+  planes: planes([(3, 8), (20, 5), (30, 5)]),
+  size: 32,
+}
+
+const captured = Report {
+  format: :yuyv,
+  width: 640,
+  height: 480,
+  planes: planes([(64, 1536)]),
+  size: 737_088,
+}
+
+test "a layout has just the offsets, strides and size that were reported" {
+  report = each(decoded, scattered, captured)
+  layout = Layout.from_report(report)
+  expect layout.planes.map(plane => ReportedPlane { offset: plane.offset, stride: plane.stride })
+    == report.planes
+  expect layout.size == report.size and layout.border == Border {}
+  expect layout.planes.all(plane => plane.padding_rows == 0)
+}
+
+test "a sample is where the report puts it" {
+  expect Layout.from_report(decoded).sample_offset(:v, 1919, 1079) == 3_125_759
+}
+
+test "a reported frame can be viewed, and copied from" {
+  (layout, tight) = (Layout.from_report(scattered), Layout.tight(:nv12, 4, 2))
+  buffer = List.filled_by(32, i => u8(i))
+  expect PlaneView(buffer, layout, 0).row(1) == [11, 12, 13, 14]
+  expect PlaneView(buffer, layout, 2).bordered_row(0) == [30, 31]
+  var target = tight.new_buffer()
+  repack(buffer, layout, edit target, tight)
+  expect target == [3, 4, 5, 6, 11, 12, 13, 14, 20, 30, 21, 31]
+}
+
+test "a copy into a reported frame writes only its picture, and there's no border to fill" {
+  layout = Layout.from_report(scattered)
+  var buffer = List.filled(32, u8(255)), expected = copy buffer
+  expected[3..=6].copy_from([1, 2, 3, 4])
+  expected[11..=14].copy_from([5, 6, 7, 8])
+  expected[20..=21].copy_from([9, 10])
+  expected[30..=31].copy_from([11, 12])
+  repack(List.filled_by(12, i => u8(i + 1)), Layout.tight(:i420, 4, 2), edit buffer, layout)
+  expect buffer == expected
+  fill_borders(edit buffer, layout)
+  expect buffer == expected
+}
+
+test "a reported layout can be offered to a stage, and cropped" {
+  layout = Layout.from_report(captured)
+  stage = Stage { name: "effects", accepts: [:yuyv], row_alignment: 64 }
+  expect stage.can_use(layout) and not Stage { ..stage, row_alignment: 256 }.can_use(layout)
+  expect layout.crop(Rect { x: 2, y: 1, width: 4, height: 4 }).planes[0].offset == 1604
+  expect layout.crop(Rect { x: 1, y: 1, width: 4, height: 4 }) fails :splits_color
+}
+
+test "a report with no padding gives the tight layout" {
+  report = Report {
+    format: :nv12,
+    width: 5,
+    height: 3,
+    planes: planes([(0, 5), (15, 6)]),
+    size: 27,
+  }
+
+  expect Layout.from_report(report) == Layout.tight(:nv12, 5, 3)
+}
+
+fn problem(report: Report) -> ReportError? {
+  _ = Layout.from_report(report) catch e { return e }
+  none
+}
+
+fn problem_with_planes(places: List<(Int, Int)>) -> ReportError? {
+  problem(Report { ..decoded, planes: planes(places) })
+}
+
+test problem_with_planes {
+  []                                      => :wrong_plane_count
+  [(0, 1920)]                             => :wrong_plane_count
+  [(0, 1920), (2_088_960, 960), (2_611_200, 960)] => :wrong_plane_count
+  [(0, -1920), (2_088_960, 1920)]         => :stride_out_of_range(0)
+  [(0, 1920), (2_088_960, 0)]             => :stride_out_of_range(1)
+  [(0, 1920), (2_088_960, 0x8000_0000)]   => :stride_out_of_range(1)
+  [(0, 1920), (2_088_960, 1919)]          => :stride_too_short(1)
+  [(-1, 1920), (2_088_960, 1920)]         => :outside_buffer(0)
+  [(0, 1920), (2_096_640, 1920)]          => none
+  [(0, 1920), (2_096_641, 1920)]          => :outside_buffer(1)
+  [(0, 1920), (1 << 56, 0x7fff_ffff)]     => :outside_buffer(1)
+  [(0, 1920), (Int.max_value(), 1920)]    => :outside_buffer(1)
+  [(1_036_800, 1920), (0, 1920)]          => :out_of_order(1)
+  [(2_088_960, 1920), (0, 1920)]          => :out_of_order(1)
+  [(0, 1920), (0, 1920)]                  => :overlaps(1)
+  [(0, 1928), (1079 * 1928 + 1919, 1920)] => :overlaps(1)
+  [(0, 1928), (1079 * 1928 + 1920, 1920)] => none
+}
+
+fn problem_with_sizes(width: Int, height: Int, size: Int) -> ReportError? {
+  problem(Report { ..decoded, width, height, size })
+}
+
+test problem_with_sizes {
+  0, 1080, 3_133_440               => :side_out_of_range
+  65_537, 1080, 3_133_440          => :side_out_of_range
+  1920, Int.min_value(), 3_133_440 => :side_out_of_range
+  1920, 65_537, 3_133_440          => :side_out_of_range
+  1920, 1080, -1                   => :size_out_of_range
+  1920, 1080, 0                    => :outside_buffer(0)
+  1920, 1080, 3_125_759            => :outside_buffer(1)
+  1920, 1080, 3_125_760            => none
+  1920, 1080, 1 << 56              => none
+  1920, 1080, (1 << 56) + 1        => :size_out_of_range
+}
+
+test "color planes are refused if they're swapped, or if their rows lie side by side" {
+  expect problem(Report { ..scattered, planes: planes([(3, 8), (30, 5), (20, 5)]) })
+    == :out_of_order(2)
+  expect problem(Report { ..scattered, height: 4, planes: planes([(0, 4), (16, 4), (18, 4)]) })
+    == :overlaps(2)
+}
+
+fn wording(reason: ReportError) -> Text { "{reason}" }
+
+test wording {
+  :wrong_plane_count      => "the report has the wrong number of planes for its format"
+  :side_out_of_range      => "the width or the height isn't from 1 to 65,536"
+  :size_out_of_range      => "the buffer's size is negative, or more than 2^56 bytes"
+  :stride_out_of_range(0) => "plane 0's stride isn't from 1 to 2^31 - 1"
+  :stride_too_short(1)    => "plane 1's stride is shorter than its rows"
+  :outside_buffer(2)      => "plane 2 reaches outside the buffer"
+  :out_of_order(1)        => "plane 1 lies before the plane that it should follow"
+  :overlaps(2)            => "plane 2 starts before the previous plane ends"
+}

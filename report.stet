@@ -1,0 +1,88 @@
+// Makes a layout from what a driver says about a buffer that it allocated itself.
+
+part of layout
+
+// Where a driver put a picture. Any numbers may be given, since a report is checked.
+pub data Report {
+  format: Format,
+  width: Int,
+  height: Int,
+  planes: List<ReportedPlane>,  // In the format's order.
+  size: Int,                    // The bytes in the buffer.
+}
+
+// The offset is that of the plane's first picture byte.
+pub data ReportedPlane { offset: Int, stride: Int }
+
+// A case's number is the index of the plane that's at fault.
+pub type ReportError =
+  | wrong_plane_count
+  | side_out_of_range
+  | size_out_of_range
+  | stride_out_of_range(Size)
+  | stride_too_short(Size)
+  | outside_buffer(Size)
+  | out_of_order(Size)
+  | overlaps(Size)
+
+ReportError is Shown {
+  fn text(self) -> Text {
+    match self {
+      :wrong_plane_count => "the report has the wrong number of planes for its format"
+      :side_out_of_range => "the width or the height isn't from 1 to 65,536"
+      :size_out_of_range => "the buffer's size is negative, or more than 2^56 bytes"
+      :stride_out_of_range(i) => "plane {i}'s stride isn't from 1 to 2^31 - 1"
+      :stride_too_short(i) => "plane {i}'s stride is shorter than its rows"
+      :outside_buffer(i) => "plane {i} reaches outside the buffer"
+      :out_of_order(i) => "plane {i} lies before the plane that it should follow"
+      :overlaps(i) => "plane {i} starts before the previous plane ends"
+    }
+  }
+}
+
+// Returns the layout with exactly the report's offsets, strides and size, and no border.
+pub fn Layout.from_report(report: Report) -> Layout fails ReportError {
+  format = report.format
+  if report.planes.size != format.plane_count() { fail :wrong_plane_count }
+  width = Side.of(report.width) else fail :side_out_of_range
+  height = Side.of(report.height) else fail :side_out_of_range
+  size = Size.of(report.size) else fail :size_out_of_range
+
+  var planes = List<Plane>()
+  for i, reported in report.planes {
+    block = format.block(i)
+    stride = Stride.of(reported.stride) else fail :stride_out_of_range(i)
+    if stride < block.bytes_for(width) { fail :stride_too_short(i) }
+    offset = Size.of(reported.offset) else fail :outside_buffer(i)
+    planes.push(Plane {
+      offset,
+      stride,
+      row_size: block.bytes_for(width),
+      rows: block.rows_for(height),
+      left: 0,
+      top: 0,
+      right: 0,
+      bottom: 0,
+      padding_rows: 0,
+    })
+  }
+
+  check_places(planes, size)
+  Layout { format, width, height, border: Border {}, planes, size }
+}
+
+// Checks that planes with no borders lie one after another, inside the buffer.
+fn check_places(planes: [Plane], size: Size) fails ReportError {
+  // The order comes first, since planes that were swapped often don't fit either.
+  for i in 1..planes.size {
+    if planes[i].offset < planes[i - 1].offset { fail :out_of_order(i) }
+  }
+
+  for i, plane in planes {
+    if plane.picture_end() > size { fail :outside_buffer(i) }
+    if i > 0 and planes[i - 1].picture_end() > plane.offset { fail :overlaps(i) }
+  }
+}
+
+// Returns the byte after the picture's last one. The rest of that row's stride isn't the plane's.
+fn Plane.picture_end(self) -> Int { @offset + (@rows - 1) * @stride + @row_size }
