@@ -91,6 +91,22 @@ test "a report with no padding gives the tight layout" {
   expect Layout.from_report(report) == Layout.tight(:nv12, 5, 3)
 }
 
+fn padding_rows(report: Report) -> List<Int> {
+  Layout.from_report(report).planes.map(plane => Int(plane.padding_rows))
+}
+
+test "only a padded height gives padding rows, which a device may need" {
+  encoder = Stage { name: "encoder", accepts: [:nv12], no_gaps: true, height_multiple: 16 }
+  padded = Report { ..decoded, padded_height: 1088 }
+  expect padding_rows(padded) == [8, 4] and encoder.can_use(Layout.from_report(padded))
+  expect padding_rows(decoded) == [0, 0] and not encoder.can_use(Layout.from_report(decoded))
+  expect Layout.from_report(padded).sample_offset(:v, 1919, 1079) == 3_125_759
+}
+
+test "padding an odd height by one gives the color no padding row" {
+  expect padding_rows(Report { ..scattered, height: 1, padded_height: 2 }) == [1, 0, 0]
+}
+
 fn problem(report: Report) -> ReportError? {
   _ = Layout.from_report(report) catch e { return e }
   none
@@ -137,6 +153,33 @@ test problem_with_sizes {
   1920, 1080, (1 << 56) + 1        => :size_out_of_range
 }
 
+fn problem_with_padding(padded_height: Int, second_offset: Int, size: Int) -> ReportError? {
+  problem(Report {
+    ..decoded,
+    planes: planes([(0, 1920), (second_offset, 1920)]),
+    size,
+    padded_height,
+  })
+}
+
+test problem_with_padding {
+  1079, 2_088_960, 3_133_440            => :padded_height_out_of_range
+  Int.min_value(), 2_088_960, 3_133_440 => :padded_height_out_of_range
+  1080, 2_088_960, 3_133_440            => none
+  1088, 2_088_959, 3_133_440            => :no_room_for_padding(0)
+  1088, 2_088_960, 3_133_439            => :no_room_for_padding(1)
+  1088, 2_088_959, 3_000_000            => :outside_buffer(1)
+  1080 + 65_536, 1 << 30, 1 << 31       => none
+  1080 + 65_537, 1 << 30, 1 << 31       => :padded_height_out_of_range
+}
+
+test "the picture's last row needn't have a whole stride, but a padding row does" {
+  expect problem(Report { ..captured, padded_height: 480 }) is none
+  padded = Report { ..captured, padded_height: 481 }
+  expect problem(Report { ..padded, size: 64 + 481 * 1536 }) is none
+  expect problem(Report { ..padded, size: 64 + 481 * 1536 - 1 }) == :no_room_for_padding(0)
+}
+
 test "color planes are refused if they're swapped, or if their rows lie side by side" {
   expect problem(Report { ..scattered, planes: planes([(3, 8), (30, 5), (20, 5)]) })
     == :out_of_order(2)
@@ -147,12 +190,14 @@ test "color planes are refused if they're swapped, or if their rows lie side by 
 fn wording(reason: ReportError) -> Text { "{reason}" }
 
 test wording {
-  :wrong_plane_count      => "the report has the wrong number of planes for its format"
-  :side_out_of_range      => "the width or the height isn't from 1 to 65,536"
-  :size_out_of_range      => "the buffer's size is negative, or more than 2^56 bytes"
-  :stride_out_of_range(0) => "plane 0's stride isn't from 1 to 2^31 - 1"
-  :stride_too_short(1)    => "plane 1's stride is shorter than its rows"
-  :outside_buffer(2)      => "plane 2 reaches outside the buffer"
-  :out_of_order(1)        => "plane 1 lies before the plane that it should follow"
-  :overlaps(2)            => "plane 2 starts before the previous plane ends"
+  :wrong_plane_count          => "the report has the wrong number of planes for its format"
+  :side_out_of_range          => "the width or the height isn't from 1 to 65,536"
+  :padded_height_out_of_range => "the padded height isn't from the picture's to 65,536 more"
+  :size_out_of_range          => "the buffer's size is negative, or more than 2^56 bytes"
+  :stride_out_of_range(0)     => "plane 0's stride isn't from 1 to 2^31 - 1"
+  :stride_too_short(1)        => "plane 1's stride is shorter than its rows"
+  :outside_buffer(2)          => "plane 2 reaches outside the buffer"
+  :out_of_order(1)            => "plane 1 lies before the plane that it should follow"
+  :overlaps(2)                => "plane 2 starts before the previous plane ends"
+  :no_room_for_padding(0)     => "plane 0's padding rows reach the next plane or leave the buffer"
 }

@@ -9,6 +9,7 @@ pub data Report {
   height: Int,
   planes: List<ReportedPlane>,  // In the format's order.
   size: Int,                    // The bytes in the buffer.
+  padded_height: Int? = none,   // The height that each plane has room for, if the driver says.
 }
 
 // The offset is that of the plane's first picture byte.
@@ -18,24 +19,28 @@ pub data ReportedPlane { offset: Int, stride: Int }
 pub type ReportError =
   | wrong_plane_count
   | side_out_of_range
+  | padded_height_out_of_range
   | size_out_of_range
   | stride_out_of_range(Size)
   | stride_too_short(Size)
   | outside_buffer(Size)
   | out_of_order(Size)
   | overlaps(Size)
+  | no_room_for_padding(Size)
 
 ReportError is Shown {
   fn text(self) -> Text {
     match self {
       :wrong_plane_count => "the report has the wrong number of planes for its format"
       :side_out_of_range => "the width or the height isn't from 1 to 65,536"
+      :padded_height_out_of_range => "the padded height isn't from the picture's to 65,536 more"
       :size_out_of_range => "the buffer's size is negative, or more than 2^56 bytes"
       :stride_out_of_range(i) => "plane {i}'s stride isn't from 1 to 2^31 - 1"
       :stride_too_short(i) => "plane {i}'s stride is shorter than its rows"
       :outside_buffer(i) => "plane {i} reaches outside the buffer"
       :out_of_order(i) => "plane {i} lies before the plane that it should follow"
       :overlaps(i) => "plane {i} starts before the previous plane ends"
+      :no_room_for_padding(i) => "plane {i}'s padding rows reach the next plane or leave the buffer"
     }
   }
 }
@@ -46,6 +51,7 @@ pub fn Layout.from_report(report: Report) -> Layout fails ReportError {
   if report.planes.size != format.plane_count() { fail :wrong_plane_count }
   width = Side.of(report.width) else fail :side_out_of_range
   height = Side.of(report.height) else fail :side_out_of_range
+  padding = report.padding(height) else fail :padded_height_out_of_range
   size = Size.of(report.size) else fail :size_out_of_range
 
   var planes = List<Plane>()
@@ -63,12 +69,18 @@ pub fn Layout.from_report(report: Report) -> Layout fails ReportError {
       top: 0,
       right: 0,
       bottom: 0,
-      padding_rows: 0,
+      padding_rows: format.padded_rows(i, height, padding) - block.rows_for(height),
     })
   }
 
   check_places(planes, size)
   Layout { format, width, height, border: Border {}, planes, size }
+}
+
+// Returns the rows of pixels that the padded height adds, or none if that's out of range.
+fn Report.padding(self, height: Side) -> Pixels? {
+  padded = @padded_height else return 0
+  Pixels.of(try padded.checked_sub(height))
 }
 
 // Checks that planes with no borders lie one after another, inside the buffer.
@@ -81,6 +93,15 @@ fn check_places(planes: [Plane], size: Size) fails ReportError {
   for i, plane in planes {
     if plane.picture_end() > size { fail :outside_buffer(i) }
     if i > 0 and planes[i - 1].picture_end() > plane.offset { fail :overlaps(i) }
+  }
+
+  // A device may write a padding row's whole stride. This comes last, so that a report which fails
+  // here can be taken without its padded height.
+  for i, plane in planes {
+    limit = planes.get(i + 1)?.offset else size
+    if plane.padding_rows > 0 and plane.offset + plane.room() * plane.stride > limit {
+      fail :no_room_for_padding(i)
+    }
   }
 }
 
