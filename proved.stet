@@ -5,7 +5,8 @@
 import ./borders { is_filled }
 import ./format { bytes_in_row, keeps_color, rows_in_plane }
 import ./framebuf {
-  Component, Layout, Plan, Plane, Rect, Side, Stage, bordered_row, fill_borders, repack, row,
+  Component, Layout, Plan, Plane, Rect, Report, Side, Stage, bordered_row, fill_borders, repack,
+  row,
 }
 import ./layout { allows_crop, rows_are_apart }
 import ./stage { padded_height }
@@ -65,6 +66,31 @@ pub proof fn samples_are_in_order(layout: Layout, component: Component, x: Int, 
   require 0 < x < layout.width, 0 <= y < layout.height
 
   claim layout.sample_offset(component, x - 1, y) <= layout.sample_offset(component, x, y)
+}
+
+// Every sample is just where the report's own numbers put it, and that's inside the buffer.
+pub fn samples_are_where_reported(report: Report) -> Layout {
+  claim every component: Component {
+    every x in 0..report.width {
+      every y in 0..report.height {
+        if succeeds {
+          result.sample_offset(component, x, y) == reported_offset(report, component, x, y)
+            and 0 <= reported_offset(report, component, x, y) < report.size
+        }
+      }
+    }
+  }
+
+  Layout.from_report(report)
+}
+
+spec fn reported_offset(report: Report, component: Component, x: Int, y: Int) -> Int {
+  (channel, sampling) = (report.format.channel(component), report.format.sampling_of(component))
+  plane = report.planes.get(channel.plane) else return -1
+  plane.offset
+    + y / sampling.down * plane.stride
+    + channel.first
+    + x / sampling.across * channel.step
 }
 
 // Whatever the stages, a crop that their plan allows has pixels, and all are in the picture.

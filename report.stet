@@ -47,6 +47,16 @@ ReportError is Shown {
 
 // Returns the layout with exactly the report's offsets, strides and size, and no border.
 pub fn Layout.from_report(report: Report) -> Layout fails ReportError {
+  claim terminates
+  claim if succeeds { describes(report, result) }
+
+  // It's refused only if there's no such layout, and the reason is a true one.
+  claim every layout: Layout {
+    if describes(report, layout) { succeeds }
+  }
+
+  claim if fails ReportError(reason) { has_fault(report, reason) }
+
   format = report.format
   if report.planes.size != format.plane_count() { fail :wrong_plane_count }
   width = Side.of(report.width) else fail :side_out_of_range
@@ -107,3 +117,59 @@ fn check_places(planes: [Plane], size: Size) fails ReportError {
 
 // Returns the byte after the picture's last one. The rest of that row's stride isn't the plane's.
 fn Plane.picture_end(self) -> Int { @offset + (@rows - 1) * @stride + @row_size }
+
+// The claims above are written in these terms.
+
+// The layout has the report's numbers, no border, and the padding rows of its padded height.
+pub spec fn describes(report: Report, layout: Layout) -> Bool {
+  layout.format == report.format
+    and layout.width == report.width
+    and layout.height == report.height
+    and layout.size == report.size
+    and layout.border == Border {}
+    and report.height <= report.full_height() <= report.height + 65_536
+    and layout.planes.size == report.planes.size
+    and every i, plane in layout.planes {
+      plane.offset == report.planes[i].offset
+        and plane.stride == report.planes[i].stride
+        and plane.rows + plane.padding_rows == rows_in_plane(report.format, i, report.full_height())
+    }
+}
+
+spec fn Report.full_height(self) -> Int { @padded_height else @height }
+
+// What each reason says about a report.
+spec fn has_fault(report: Report, reason: ReportError) -> Bool {
+  planes = report.planes
+  match reason {
+    :wrong_plane_count => planes.size != report.format.plane_count()
+    :side_out_of_range => not (1 <= report.width <= 65_536 and 1 <= report.height <= 65_536)
+    :padded_height_out_of_range => not (0 <= report.full_height() - report.height <= 65_536)
+    :size_out_of_range => not (0 <= report.size <= 1 << 56)
+    :stride_out_of_range(i) => i < planes.size and not (1 <= planes[i].stride < 1 << 31)
+    :stride_too_short(i) =>
+      i < planes.size and planes[i].stride < bytes_in_row(report.format, i, report.width)
+    :outside_buffer(i) =>
+      i < planes.size and (planes[i].offset < 0 or report.picture_end(i) > report.size)
+    :out_of_order(i) => 0 < i < planes.size and planes[i].offset < planes[i - 1].offset
+    :overlaps(i) =>
+      0 < i < planes.size and planes[i - 1].offset <= planes[i].offset < report.picture_end(i - 1)
+    :no_room_for_padding(i) => i < planes.size and report.lacks_padding_room(i)
+  }
+}
+
+// Where row y of plane i starts.
+spec fn Report.row_start(self, i: Int, y: Int) -> Int {
+  plane = @planes.get(i) else return 0
+  plane.offset + y * plane.stride
+}
+
+spec fn Report.picture_end(self, i: Int) -> Int {
+  @row_start(i, rows_in_plane(@format, i, @height) - 1) + bytes_in_row(@format, i, @width)
+}
+
+spec fn Report.lacks_padding_room(self, i: Int) -> Bool {
+  rows = rows_in_plane(@format, i, @full_height())
+  rows > rows_in_plane(@format, i, @height)
+    and @row_start(i, rows) > (@planes.get(i + 1)?.offset else @size)
+}
