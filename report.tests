@@ -69,7 +69,13 @@ test "a report is taken just when the model takes it, and copies use just its by
 ) {
   report = any_report(each(Format.all), width, height)
   if not model_takes(report) {
-    expect Layout.from_report(report) fails ReportError(_)
+    if model_takes(Report { ..report, padded_height: none }) {
+      expect Layout.from_report(report) fails :no_room_for_padding(_)
+    } else {
+      expect Layout.from_report(report) fails ReportError(reason)
+        and reason is not :no_room_for_padding(_)
+    }
+
     return
   }
 
