@@ -1,8 +1,8 @@
 // Layouts that drivers report, worked by hand.
 
 import ./framebuf {
-  Border, Format, Layout, PlaneView, Rect, Report, ReportError, ReportedPlane, Stage, fill_borders,
-  repack,
+  Border, Format, Layout, PlaneView, Rect, Report, ReportError, ReportedPlane, ShortBuffer, Stage,
+  fill_borders, repack,
 }
 
 // Takes each plane's offset and stride.
@@ -105,6 +105,24 @@ test "only a padded height gives padding rows, which a device may need" {
 
 test "padding an odd height by one gives the color no padding row" {
   expect padding_rows(Report { ..scattered, height: 1, padded_height: 2 }) == [1, 0, 0]
+}
+
+test "the largest of every number doesn't overflow" {
+  (stride, size) = (0x7fff_ffff, 1 << 56)
+  plane_size = 131_072 * stride
+  layout = Layout.from_report(Report {
+    format: :i444,
+    width: 65_536,
+    height: 65_536,
+    planes: planes([(0, stride), (plane_size, stride), (size - plane_size, stride)]),
+    size,
+    padded_height: 131_072,
+  })
+
+  corner = layout.crop(Rect { x: 65_535, y: 65_535, width: 1, height: 1 })
+  expect corner.sample_offset(:v, 0, 0) == size - 65_537 * stride + 65_535
+  expect Stage { name: "encoder", accepts: [:i444], height_multiple: 65_535 }.can_use(layout)
+  expect PlaneView("short", layout, 0) fails ShortBuffer { needed: size, size: 5 }
 }
 
 fn problem(report: Report) -> ReportError? {

@@ -1,6 +1,6 @@
 // Runs the widest and the tallest pictures, and an 8K one, through every family of formats and
-// back, with borders and then as a device would have them.
-import framebuf { Border, Component, Format, Layout, Plan, Side, Stage }
+// back, with borders, as a device would have them, and as a driver might report them.
+import framebuf { Border, Component, Format, Layout, Plan, Report, ReportedPlane, Side, Stage }
 
 fn pattern(component: Component, x: Int, y: Int) -> u8 {
   // Four pixels share each color, so that no format loses any of it.
@@ -37,15 +37,40 @@ const device = Stage {
   no_gaps: true,
 }
 
-fn survives(demands: Stage, width: Side, height: Side) -> Bool {
-  formats: List<Format> = [:yuyv, :nv24, :nv21, :i444, :uyvy, :yv12]
+const formats: List<Format> = [:yuyv, :nv24, :nv21, :i444, :uyvy, :yv12]
+
+fn planned(demands: Stage, width: Side, height: Side) -> List<Layout> {
   stages = formats.map(format => Stage { ..demands, accepts: [format] })
+  Plan(stages, width, height).stretches.map(stretch => stretch.layout)
+}
+
+// Nothing is aligned, and with no padding rows each plane ends with its last sample.
+fn reported(format: Format, width: Side, height: Side, padding: Int) -> Layout {
+  var report = Report {
+    format,
+    width,
+    height,
+    planes: [],
+    size: 3,
+    padded_height: height + padding,
+  }
+
+  for plane in Layout.tight(format, width, height).planes {
+    stride = plane.row_size + 5
+    report.planes.push(ReportedPlane { offset: report.size, stride })
+    report.size += (plane.rows + padding) * stride - if padding == 0 { 5 } else { 0 }
+  }
+
+  Layout.from_report(report)
+}
+
+fn survives(layouts: [Layout], width: Side, height: Side) -> Bool {
   var layout = Layout.tight(:i420, width, height), buffer = painted(layout)
-  for stretch in Plan(stages, width, height).stretches {
-    var next = stretch.layout.new_buffer()
-    framebuf.repack(buffer, layout, edit next, stretch.layout)
-    framebuf.fill_borders(edit next, stretch.layout)
-    (layout, buffer) = (stretch.layout, next)
+  for target in layouts {
+    var next = target.new_buffer()
+    framebuf.repack(buffer, layout, edit next, target)
+    framebuf.fill_borders(edit next, target)
+    (layout, buffer) = (target, next)
   }
 
   // The steps are prime, so that they don't keep in step with the pattern or a vector.
@@ -84,8 +109,19 @@ fn main() -> u8 {
     (paged, 65_536, 129),
     (paged, 7680, 4320),
   ] {
-    if not survives(demands, width, height) {
+    if not survives(planned(demands, width, height), width, height) {
       Log.line("a {width}x{height} picture was changed in a {demands.name} stage's layouts")
+      is_right = false
+    }
+  }
+
+  for (width, height, padding) in [(65_536, 129, 0), (129, 65_536, 65_536), (7680, 4320, 0)] {
+    if not survives(
+      formats.map(format => reported(format, width, height, padding)),
+      width,
+      height,
+    ) {
+      Log.line("a {width}x{height} picture was changed in reported layouts")
       is_right = false
     }
   }
