@@ -1,5 +1,5 @@
 # framebuf
-Finds a picture buffer layout that a camera, an effects stage and a display all accept, and adds copies only where their demands conflict. It also gives views of the planes, checks crops and does the copies.
+Finds a picture buffer layout that a camera, an effects stage and a display all accept, and adds copies only where their demands conflict. It also takes the layout that a driver reports, gives views of the planes, checks crops and does the copies.
 
 Add it to a program with `stet add PATH/TO/THIS/FOLDER video/framebuf`.
 
@@ -52,7 +52,7 @@ Only `name` and `accepts` have to be given. `one_stride` and `no_gaps` ask nothi
 | 4:2:2 | `:i422` | `:nv16` | `:yuyv`, `:uyvy` |
 | 4:4:4 | `:i444` | `:nv24` | |
 
-A sample is one byte. A side has 1 to 65,536 pixels, as in AV1 and VP9, and a border 0 to 65,536. A height multiple has the range of a side. A row alignment or a stride is from 1 to 2^31 - 1, and a plane alignment is a power of two up to 2,097,152. A number outside its range panics, so test one from outside with `Side.of(n)`, `Pixels.of(n)`, `Stride.of(n)` or `PlaneAlignment.of(n)`.
+A sample is one byte. A side has 1 to 65,536 pixels, as in AV1 and VP9, and a border 0 to 65,536. A height multiple has the range of a side. A row alignment or a stride is from 1 to 2^31 - 1, and a plane alignment is a power of two up to 2,097,152. Except in a Report, a number outside its range panics, so test one from outside with `Side.of(n)`, `Pixels.of(n)`, `Stride.of(n)` or `PlaneAlignment.of(n)`.
 
 ## A device that finds the planes itself
 This encoder is told one address and one stride. It rounds the height up to 16 rows, halves the stride for the color planes, and expects each plane right after the one before.
@@ -78,6 +78,63 @@ fn main() {
 
 The 8 rows below the brightness, and the 4 below each color, are their plane's `padding_rows`. The encoder may write them. They aren't picture, so a copy leaves them alone, but they can double as another stage's bottom border.
 
+**A device is taken to touch only the bytes of a picture's row and its borders,** and not the rest of that row's stride, in a crop or anywhere else. After the picture's last row, those bytes may be another plane's, or outside the buffer.
+
+## A buffer that a driver allocated
+This decoder allocates its own buffers, and reports where it put the planes.
+
+```stet
+import video/framebuf { Layout, Plan, Report, ReportedPlane, Stage }
+
+fn main() {
+  report = Report {
+    format: :nv12,
+    width: 1920,
+    height: 1080,
+    planes: [
+      ReportedPlane { offset: 0, stride: 1920 },
+      ReportedPlane { offset: 2_088_960, stride: 1920 },
+    ],
+    size: 3_133_440,
+    padded_height: 1088,  // Leave this out if the driver doesn't report one.
+  }
+
+  decoded = Layout.from_report(report) catch e {
+    Console.print("Can't take the decoder's frames: {e}")
+    return
+  }
+
+  // The encoder can use the decoder's buffer as it is, but the display needs a copy.
+  encoder = Stage { name: "encoder", accepts: [:nv12], no_gaps: true, height_multiple: 16 }
+  display = Stage { name: "display", accepts: [:nv12], row_alignment: 256 }
+  Console.print("{encoder.can_use(decoded)} and {display.can_use(decoded)}")  // true and false
+
+  frame = decoded.new_buffer()  // This stands for the driver's buffer.
+  layout = Plan([display], 1920, 1080).layout_for(0)
+  var shown = layout.new_buffer()
+  framebuf.repack(frame, decoded, edit shown, layout)
+}
+```
+
+List the planes in the format's order, which in YV12 is Y, V and U. An offset is that of the plane's first picture byte. The layout has exactly those offsets, strides and size, and no border. The first offset needn't be 0, and the picture's last row needn't have a whole stride. With a padded height, each plane has the padding rows that it would have at that height, and otherwise it has none. Views, crops, copies and `can_use` work as on any layout.
+
+Any Ints may be given, and none of them panics. A report that can't be taken fails with a `ReportError`, in which i is a plane's index. If it has several faults, one is named.
+
+| Reason | What's wrong |
+|-|-|
+| `:wrong_plane_count` | The format has another number of planes |
+| `:side_out_of_range` | The width or the height isn't from 1 to 65,536 |
+| `:padded_height_out_of_range` | The padded height isn't from the picture's height to 65,536 more |
+| `:size_out_of_range` | The size is negative, or over **the limit of 2^56 bytes** |
+| `:stride_out_of_range(i)` | The stride isn't from 1 to 2^31 - 1, so a picture that's stored bottom up is refused |
+| `:stride_too_short(i)` | The stride is less than the bytes in a row |
+| `:outside_buffer(i)` | The plane's picture starts before the buffer, or ends after it |
+| `:out_of_order(i)` | The plane's offset is less than the previous plane's |
+| `:overlaps(i)` | The plane starts before the previous one's picture ends. That includes U and V rows that lie side by side |
+| `:no_room_for_padding(i)` | Its padding rows, each a whole stride long, run into the next plane or out of the buffer. The report would be taken without its padded height |
+
+A size within the limit can still be more than you have memory for, so check one that you don't trust before you call `new_buffer()`.
+
 ## Calls
 | Call | What it does |
 |-|-|
@@ -86,6 +143,7 @@ The 8 rows below the brightness, and the 4 below each color, are their plane's `
 | `plan.loses_color()` | Whether a copy goes to a format with fewer color samples |
 | `layout.size`, `layout.planes` | The bytes in a buffer, and each plane's `offset`, `stride`, `row_size`, `rows` and `padding_rows` |
 | `Layout.tight(format, width, height)` | The layout with no padding, as in a raw video file |
+| `Layout.from_report(report)` | The layout that a driver reports. It fails with a `ReportError` |
 | `layout.sample_offset(:u, x, y)` | Where a pixel's Y, U or V is, in any format |
 | `PlaneView(buffer, layout, i)` | Reads plane i in place, by `row(y)` or `bordered_row(y)` |
 | `framebuf.row(edit buffer, plane, y)` | A row to write in place. There's a `bordered_row` too |
@@ -127,13 +185,17 @@ These hold for every format, size and layout. They're claimed on the functions t
 - A crop is allowed exactly when it has pixels, is inside the picture, and has no edge between two pixels that share a color sample. Each of its pixels is the one that was asked for, and it has no border or padding rows.
 - A plan allows a crop exactly when it has pixels, is inside the picture, and is allowed by every stretch's layout.
 
+**Reports**
+- A layout from a report has its format, sides, offsets, strides and size, no border, and just the padding rows of its padded height. Every sample is where the report's numbers put it, and inside the buffer.
+- A report is refused only if its padded height is out of range, or no layout of this package's kind has those numbers. The reason that's given is true of the report.
+
 **Copies and borders**
 - A copy is refused exactly when the pictures' sizes differ or a buffer is too short, and then it writes nothing.
 - Otherwise every pixel keeps its brightness, and keeps its color unless the target has fewer color samples. Then it gets the mean of the pixels that share its sample, with a half rounded up.
 - A copy changes no byte outside the picture's rows. A copy into a crop changes no pixel outside the crop.
 - `fill_borders` is refused exactly when the buffer is too short, and then it writes nothing. Otherwise each sample in a border becomes the picture's nearest one, and the picture's pixels stay as they were. So does all padding, apart from padding rows that are also border.
 
-**Panics.** Nothing in the package can panic or overflow, given arguments in range. Planning, copying and filling always end. Running out of memory isn't covered, and a copy allocates a few rows of scratch space on each call.
+**Panics.** Nothing in the package can panic or overflow, given arguments in range. Planning, taking a report, copying and filling always end. Running out of memory isn't covered, and a copy allocates a few rows of scratch space on each call.
 
 The proofs take format.stet's description of the formats as given: how many planes each has, how large they are, which bytes hold Y, U and V, and which pixels share a sample. They show that those facts agree with each other, but not that NV21, say, means what your camera means by it.
 
@@ -141,11 +203,12 @@ The proofs take format.stet's description of the formats as given: how many plan
 - That description of the formats, against sizes and byte orders that were written out by hand.
 - Which plan is chosen among those with the fewest copies, that its offsets, size, borders and alignment are no larger than they need be, and that `Unusable` names the first stage at fault. Those are compared with a slow model.
 - That a pipeline with none of the five demands from `one_stride` to `no_gaps` is planned as it was before they were added, against the same model and sizes that were worked out by hand.
-- Which reason a refused crop or copy gives, and the numbers and words in a failure.
+- Which reason a refused crop or copy gives, the numbers in a refused copy's failure, and the words in any failure.
+- That a report which is refused with `:no_room_for_padding` would be taken without its padded height, and that swapped planes are called out of order even if they don't fit either.
 
-Copies and borders are also compared with plain versions that go a sample at a time, and test/large.stet runs the widest and tallest pictures through a real build.
+Copies and borders are also compared with plain versions that go a sample at a time, reports with a model that lists their bytes, and test/large.stet runs the widest and tallest pictures through a real build.
 
 ## What's checked at run time
-An argument that's out of range panics, before anything is written. That means a side, border, height multiple, alignment or stride, the number of a stage, plane or row, a pixel given to `sample_offset`, or a buffer that's too short for the row that `framebuf.row` or `framebuf.bordered_row` is asked for.
+An argument that's out of range panics, before anything is written. That means a side, border, height multiple, alignment or stride, the number of a stage, plane or row, a pixel given to `sample_offset`, or a buffer that's too short for the row that `framebuf.row` or `framebuf.bordered_row` is asked for. The numbers in a Report or a Rect are refused instead.
 
-Nothing checks a buffer's address, or that you pass a buffer with the layout that it was written in.
+Nothing checks a buffer's address, that a driver's report is true, or that you pass a buffer with the layout that it was written in.
