@@ -161,21 +161,19 @@ The buffers are yours, and any with at least `layout.size` bytes will do. **Offs
 On one core of a recent Xeon, a copy of a 1080p frame takes about 0.25 ms from YUYV to NV12, where a plain block copy of the result takes 0.22 ms. The slowest pair of formats takes about 0.8 ms. Planning 100,000 stages takes 30 ms. To measure yours, build bench/main.stet with `stet build bench/main.stet -o tmp/bench`, and run that.
 
 ## What's proved
-These hold for every format, size and layout. They're claimed on the functions that you import, or in proved.stet, which calls those.
+These hold for every format, size and layout, within the limits under "Where the proofs stop".
 
 **Plans**
 - A plan gives every stage a layout that meets all of its demands, and `can_use` says exactly whether a layout does.
-- No layout in the same format that a stretch's stages could share has a smaller stride in any plane. Each plane's last row, padding or not, has a whole stride.
+- Each stride is the smallest that the stretch's stages could share in its format. Each plane's last row, padding or not, has a whole stride.
 - A stretch's `buffer_alignment` is a multiple of each of its stages' row and plane alignments.
-- `copies()` counts every change of layout from one stage to the next, and no other layouts need fewer changes.
+- `copies()` counts every change of layout from one stage to the next, and no other choice of layouts needs fewer.
 - A pipeline is refused only if some stage can use no layout at all, and `Unusable` has such a stage's index and name.
-- `loses_color()` is true exactly when some stretch has fewer color samples than the one before it.
-
-"Fewer" and "no layout" only cover layouts of this package's kind. Their planes lie one after another, each border is rounded up to whole color samples, left and right borders never share bytes, and rows below the picture have a whole stride. A buffer that's arranged by hand can sometimes save a copy, or fit a stage that's refused here.
+- `loses_color()` is true exactly when some stretch's format has less color detail than the one before it.
 
 **Devices.** These hold for any layout that a stage `can_use`, which includes the one that a plan gives it.
-- With `no_gaps`, it finds every sample from its demands, the first plane's offset and that plane's stride. With only `one_stride`, it does if it's also told each plane's offset.
-- Its padding rows, each a whole stride long, are inside the buffer. They share no byte with the picture, or with another plane's rows, borders or padding rows.
+- A device with `no_gaps` finds every sample from its demands, the first plane's offset and that plane's stride. One with only `one_stride` also has to be told each plane's offset.
+- A device's padding rows, each a whole stride long, are inside the buffer. Writing them touches neither the picture nor any part of another plane. It can overwrite their own plane's bottom border.
 
 **Layouts, views and crops**
 - In every layout, including a crop's, the rows and their borders are inside the buffer, and no two share a byte.
@@ -187,17 +185,22 @@ These hold for every format, size and layout. They're claimed on the functions t
 
 **Reports**
 - A layout from a report has its format, sides, offsets, strides and size, no border, and just the padding rows of its padded height. Every sample is where the report's numbers put it, and inside the buffer.
-- A report is refused only if its padded height is out of range, or no layout of this package's kind has those numbers. The reason that's given is true of the report.
+- A report is refused only if it has one of the faults in the table of reasons above, and the reason that's given is true of it.
 
 **Copies and borders**
 - A copy is refused exactly when the pictures' sizes differ or a buffer is too short, and then it writes nothing.
 - Otherwise every pixel keeps its brightness, and keeps its color unless the target has fewer color samples. Then it gets the mean of the pixels that share its sample, with a half rounded up.
 - A copy changes no byte outside the picture's rows. A copy into a crop changes no pixel outside the crop.
 - `fill_borders` is refused exactly when the buffer is too short, and then it writes nothing. Otherwise each sample in a border becomes the picture's nearest one, and the picture's pixels stay as they were. So does all padding, apart from padding rows that are also border.
+- A YUYV or UYVY row of odd width has one spare Y. A copy and `fill_borders` both set it to the last pixel's.
 
 **Panics.** Nothing in the package can panic or overflow, given arguments in range. Planning, taking a report, copying and filling always end. Running out of memory isn't covered, and a copy allocates a few rows of scratch space on each call.
 
-The proofs take format.stet's description of the formats as given: how many planes each has, how large they are, which bytes hold Y, U and V, and which pixels share a sample. They show that those facts agree with each other, but not that NV21, say, means what your camera means by it.
+**Where the proofs stop**
+- Fewest copies, smallest strides and "no layout at all" are proved only among the layouts that this package can describe. In those, the planes lie one after another in the format's order, each border is rounded up to whole color samples, left and right borders never share bytes, and rows below the picture have a whole stride. A buffer that's arranged by hand can sometimes save a copy, or fit a stage that's refused here.
+- A plan covers only the copies between its stages. `copies()` and `loses_color()` leave out a copy from a driver's buffer into the first stage's.
+- Alignment is proved of offsets from the buffer's start, and not of addresses.
+- The proofs take format.stet's description of the formats as given: how many planes each has, how large they are, which bytes hold Y, U and V, which pixels share a sample, and what color stride `one_stride` gives. They show that those facts agree with each other, but not that NV21, say, means what your camera means by it.
 
 ## What's only tested
 - That description of the formats, against sizes and byte orders that were written out by hand.
