@@ -104,6 +104,31 @@ test "it doesn't choose more color detail than the first stage's favorite has" {
   expect outline(Plan([taking([:nv12, :i444]), taking([:i444, :nv12])], 64, 64)) == [(0, 2, :nv12)]
 }
 
+test "a copy keeps the color of a format that the first stage didn't favor" {
+  stages = [taking([:nv12, :yuyv]), taking([:yuyv]), taking([:nv12, :nv16])]
+  plan = Plan(stages, 1280, 720)
+  expect outline(plan) == [(0, 2, :yuyv), (2, 3, :nv16)] and plan.layout_for(2).size == 1_843_200
+  expect plan.copies() == 1 and not plan.loses_color()
+}
+
+test "a copy that can't keep all of the first stage's color keeps as much as it can" {
+  plan = Plan([taking([:nv12, :i444]), taking([:i444]), taking([:nv12, :nv16])], 1280, 720)
+  expect outline(plan) == [(0, 2, :i444), (2, 3, :nv16)]
+  expect plan.copies() == 1 and plan.loses_color()
+}
+
+test "the color that the first stage is given isn't worth an extra copy" {
+  stages = [taking([:nv12, :yuyv]), taking([:yuyv]), taking([:nv12, :nv16]), taking([:nv12])]
+  plan = Plan(stages, 1280, 720)
+  expect outline(plan) == [(0, 2, :yuyv), (2, 4, :nv12)]
+  expect plan.copies() == 1 and plan.loses_color()
+}
+
+test "keeping a favorite's color can give the first stage more, and that's kept too" {
+  stages = [taking([:yuyv, :nv12, :i444]), taking([:nv12, :i444]), taking([:nv21, :nv16, :nv24])]
+  expect outline(Plan(stages, 64, 64)) == [(0, 2, :i444), (2, 3, :nv24)]
+}
+
 test "a crop for the whole pipeline has to suit every stretch" {
   plan = Plan([taking([:yuyv]), taking([:nv12]), taking([:i444])], 64, 64)
   expect plan.check_crop(Rect { x: 2, y: 2, width: 8, height: 8 }) succeeds
