@@ -59,6 +59,17 @@ pub fn Plan.new(stages: [Stage], width: Side, height: Side) -> Plan fails Unusab
     }
   }
 
+  // No way that needs as few keeps more of the color detail that the pipeline starts with.
+  claim every rival: List<Layout>, detail: Sampling {
+    if succeeds
+        and starts_with(detail, stages, result.stretches)
+        and suits(rival, stages, width, height)
+        and changes(rival, rival.size) <= result.copies()
+        and all_keep(rival, detail) {
+      every stretch in result.stretches { has_detail(stretch.layout.format, detail) }
+    }
+  }
+
   // It's refused only if there's no way at all.
   claim if fails Unusable(stage) { is_at_fault(stage, stages, width, height) }
 
@@ -328,6 +339,20 @@ spec fn suits(layouts: [Layout], stages: [Stage], width: Side, height: Side) -> 
   layouts.size == stages.size and every i, layout in layouts {
     layout.width == width and layout.height == height and meets(layout, stages[i])
   }
+}
+
+// The first stage favors a format with at least this much color detail, or is given one.
+spec fn starts_with(detail: Sampling, stages: [Stage], stretches: [Stretch]) -> Bool {
+  (stages.first() is some(stage) and has_detail(stage.accepts.first(), detail))
+    or has_detail(stretches.first()?.layout.format, detail)
+}
+
+spec fn all_keep(layouts: [Layout], detail: Sampling) -> Bool {
+  every layout in layouts { has_detail(layout.format, detail) }
+}
+
+spec fn has_detail(format: Format?, detail: Sampling) -> Bool {
+  format is some(known) and keeps_color(detail, known.sampling)
 }
 
 // These are the layouts that the stretches give to their stages.

@@ -318,6 +318,11 @@ fn model_fewest_stretches(stages: [Stage], formats: [Format], picture: Picture) 
 
 fn pixels_per_color(sampling: Sampling) -> Int { sampling.across * sampling.down }
 
+// The formats in which at most this many pixels share a color sample.
+fn formats_within(pixels: Int) -> List<Format> {
+  Format.all.filter(format => pixels_per_color(format.sampling) <= pixels)
+}
+
 // The numbers are small, so that every kind of demand often conflicts with the others.
 fn any_stage() -> Stage {
   var accepts = Format.all.filter(_ => Sim.below(2) == 0)
@@ -372,13 +377,13 @@ test "it needs as few copies as a search of every division" (seed: u16) {
   expect plan.copies() == fewest - 1
   for i, stage in stages { expect stage.can_use(plan.layout_for(i)) }
 
-  // It keeps any color detail that the first stage favors, and that costs no copy.
-  for detail in Sampling.all {
-    formats =
-      Format.all.filter(format => pixels_per_color(format.sampling) <= pixels_per_color(detail))
-    if formats.has(stages[0].accepts[0])
-        and model_fewest_stretches(stages, formats, picture) == fewest {
-      expect plan.stretches.all(stretch => formats.has(stretch.layout.format))
+  // It keeps any color detail that the first stage favors or is given, and that costs no copy.
+  for start in [stages[0].accepts[0], plan.layout_for(0).format] {
+    for detail in Sampling.all {
+      formats = formats_within(pixels_per_color(detail))
+      if formats.has(start) and model_fewest_stretches(stages, formats, picture) == fewest {
+        expect plan.stretches.all(stretch => formats.has(stretch.layout.format))
+      }
     }
   }
 }
@@ -422,9 +427,21 @@ test "it chooses the plan that NOTES.md describes, or names the first stage at f
   }
 
   for pixels in [2, 1] {
-    formats = Format.all.filter(format => pixels_per_color(format.sampling) <= pixels)
+    formats = formats_within(pixels)
     finer = model_outline(stages, formats, picture) else continue
     if formats.has(stages[0].accepts[0]) and finer.size == expected.size { expected = finer }
+  }
+
+  // The first stretch stays, and the rest changes only if it then keeps more of that one's color.
+  first = expected[0]
+  for pixels in [2, 1] {
+    formats = formats_within(pixels)
+    if not formats.has(first.2) or expected.all(stretch => formats.has(stretch.2)) { continue }
+    rest = model_outline(stages[first.1..], formats, picture) else continue
+    if 1 + rest.size == expected.size {
+      expected =
+        [first] + rest.map(((start, end, format)) => { (first.1 + start, first.1 + end, format) })
+    }
   }
 
   plan = Plan(stages, picture.width, picture.height)
