@@ -168,6 +168,7 @@ These hold for every format, size and layout, within the limits under "Where the
 - Each stride is the smallest that the stretch's stages could share in its format. Each plane's last row, padding or not, has a whole stride.
 - A stretch's `buffer_alignment` is a multiple of each of its stages' row and plane alignments.
 - `copies()` counts every change of layout from one stage to the next, and no other choice of layouts needs fewer.
+- Take the color detail of the first stage's favorite format, or of the format that it's given. If any choice of layouts with as few copies has that much at every stage, so does the plan. The same goes for any lesser detail.
 - A pipeline is refused only if some stage can use no layout at all, and `Unusable` has such a stage's index and name.
 - `loses_color()` is true exactly when some stretch's format has less color detail than the one before it.
 
@@ -197,14 +198,14 @@ These hold for every format, size and layout, within the limits under "Where the
 **Panics.** Nothing in the package can panic or overflow, given arguments in range. Planning, taking a report, copying and filling always end. Running out of memory isn't covered, and a copy allocates a few rows of scratch space on each call.
 
 **Where the proofs stop**
-- Fewest copies, smallest strides and "no layout at all" are proved only among the layouts that this package can describe. In those, the planes lie one after another in the format's order, each border is rounded up to whole color samples, left and right borders never share bytes, and rows below the picture have a whole stride. A buffer that's arranged by hand can sometimes save a copy, or fit a stage that's refused here.
+- Fewest copies, most color, smallest strides and "no layout at all" are proved only among the layouts that this package can describe. In those, the planes lie one after another in the format's order, each border is rounded up to whole color samples, left and right borders never share bytes, and rows below the picture have a whole stride. A buffer that's arranged by hand can sometimes save a copy, or fit a stage that's refused here.
 - A plan covers only the copies between its stages. `copies()` and `loses_color()` leave out a copy from a driver's buffer into the first stage's.
 - Alignment is proved of offsets from the buffer's start, and not of addresses.
 - The proofs take format.stet's description of the formats as given: how many planes each has, how large they are, which bytes hold Y, U and V, which pixels share a sample, and what color stride `one_stride` gives. They show that those facts agree with each other, but not that NV21, say, means what your camera means by it.
 
 ## What's only tested
 - That description of the formats, against sizes and byte orders that were written out by hand.
-- Which plan is chosen among those with the fewest copies, that its offsets, size, borders and alignment are no larger than they need be, and that `Unusable` names the first stage at fault. Those are compared with a slow model.
+- Which plan is chosen among those that have the fewest copies and keep that color, that its offsets, size, borders and alignment are no larger than they need be, and that `Unusable` names the first stage at fault. Those are compared with a slow model.
 - That a pipeline with none of the five demands from `one_stride` to `no_gaps` is planned as it was before they were added, against the same model and sizes that were worked out by hand.
 - Which reason a refused crop or copy gives, the numbers in a refused copy's failure, and the words in any failure.
 - That a report which is refused with `:no_room_for_padding` would be taken without its padded height, and that swapped planes are called out of order even if they don't fit either.

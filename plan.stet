@@ -38,7 +38,8 @@ Unusable is Shown {
 }
 
 // Finds layouts that need the fewest copies. If several plans do, it takes one that keeps the color
-// detail of the first stage's favorite format, or as much of it as any of them can.
+// detail of the first stage's favorite format, and of the format that the first stage is given, or
+// as much of it as any of them can.
 pub fn Plan.new(stages: [Stage], width: Side, height: Side) -> Plan fails Unusable {
   claim terminates
   claim if succeeds {
@@ -73,15 +74,18 @@ pub fn Plan.new(stages: [Stage], width: Side, height: Side) -> Plan fails Unusab
   // It's refused only if there's no way at all.
   claim if fails Unusable(stage) { is_at_fault(stage, stages, width, height) }
 
-  stretches = divide(stages, width, height)
-  for detail in reverse [Sampling.yuv422, :yuv444] {
-    if not favors(stages, detail) { continue }
+  // This goes from less detail to more, since keeping some can give the first stage a format that
+  // has more still. The first stretch stays as it is whenever it has the detail already.
+  var stretches = divide(stages, width, height)
+  for done, detail in [Sampling.yuv422, :yuv444] {
+    invariant every stretch in stretches { Int(stretch.layout.format.sampling) >= done }
 
-    // This fails if some stage can't keep that much detail, and then we try for less.
-    finer = divide(stages.map(stage => stage.keeping(detail)), width, height) catch _ { continue }
-    if finer.size == stretches.size {
-      return Plan { width, height, stage_count: stages.size, stretches: finer }
-    }
+    if not favors(stages, detail) and not keeps(stretches.first_items(1), detail) { break }
+    if keeps(stretches, detail) { continue }
+
+    finer = divide_keeping(detail, stages, width, height) else break
+    if finer.size > stretches.size { break }
+    stretches = finer
   }
 
   Plan { width, height, stage_count: stages.size, stretches }
@@ -141,6 +145,34 @@ pub fn Plan.check_crop(self, rect: Rect) fails CropError {
 fn favors(stages: [Stage], detail: Sampling) -> Bool {
   first = stages.first() else return false
   first.accepts.first() is some(format) and format.sampling.is_at_least(detail)
+}
+
+// Whether every stretch has at least this much color detail.
+fn keeps(stretches: [Stretch], detail: Sampling) -> Bool {
+  stretches.all(stretch => stretch.layout.format.sampling.is_at_least(detail))
+}
+
+// Like `divide`, in formats with at least this much color detail. Returns none if some stage can't
+// keep that much.
+fn divide_keeping(detail: Sampling, stages: [Stage], width: Side, height: Side) -> List<Stretch>? {
+  claim if result is some(stretches) {
+    cover(stretches, stages.size)
+      and every stretch in stretches { serves(stretch, stages, width, height) }
+  }
+
+  claim if result is some(stretches) {
+    every stretch in stretches { has_detail(stretch.layout.format, detail) }
+  } by {
+    prove meets(stretch.layout, stages[stretch.start].keeping(detail))
+  }
+
+  claim every rival: List<Layout> {
+    if suits(rival, stages, width, height) and all_keep(rival, detail) {
+      result is some(stretches) and stretches.size - 1 <= changes(rival, rival.size)
+    }
+  }
+
+  divide(stages.map(stage => stage.keeping(detail)), width, height) catch _ { none }
 }
 
 fn divide(stages: [Stage], width: Side, height: Side) -> List<Stretch> fails Unusable {

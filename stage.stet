@@ -2,7 +2,7 @@
 
 part proofs/stage
 
-import ./format { Format, Pixels, Sampling, is_color_stride, rows_in_plane }
+import ./format { Format, Pixels, Sampling, is_color_stride, keeps_color, rows_in_plane }
 import ./layout {
   Border, BufferAlignment, Layout, PlaneAlignment, Side, Stride, Strides, bordered_row_size,
   end_of_planes, has_whole_strides, stride_limit,
@@ -87,7 +87,7 @@ fn follows_first_offset(layout: Layout, padding: Pixels) -> Bool {
 internal fn Stage.keeping(self, detail: Sampling) -> Stage {
   claim result.row_alignment == @row_alignment and result.plane_alignment == @plane_alignment
   claim every layout: Layout {
-    meets(layout, result) == (meets(layout, self) and result.accepts.has(layout.format))
+    meets(layout, result) == (meets(layout, self) and keeps_color(detail, layout.format.sampling))
   }
 
   Stage { ..self, accepts: @accepts.filter(format => format.sampling.is_at_least(detail)) }
