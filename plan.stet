@@ -25,6 +25,7 @@ pub type Plan {
   pub readonly height: Side,
   pub readonly stage_count: Size,
   pub readonly stretches: List<Stretch>,
+  pub readonly arriving: Format?,  // The format that frames arrive in, if the plan was told it.
 }
   claim cover(@stretches, @stage_count)
 
@@ -40,12 +41,14 @@ Unusable is Shown {
 // Finds layouts that need the fewest copies. If several plans do, it takes one that keeps the color
 // detail of the first stage's favorite format, and of the format that the first stage is given, or
 // as much of it as any of them can.
-pub fn Plan.new(stages: [Stage], width: Side, height: Side) -> Plan fails Unusable {
+pub fn Plan.new(stages: [Stage], width: Side, height: Side, arriving: Format? = none) -> Plan
+    fails Unusable {
   claim terminates
   claim if succeeds {
     result.width == width
       and result.height == height
       and result.stage_count == stages.size
+      and result.arriving == arriving
       and every stretch in result.stretches { serves(stretch, stages, width, height) }
   }
 
@@ -88,7 +91,7 @@ pub fn Plan.new(stages: [Stage], width: Side, height: Side) -> Plan fails Unusab
     stretches = finer
   }
 
-  Plan { width, height, stage_count: stages.size, stretches }
+  Plan { width, height, stage_count: stages.size, stretches, arriving }
 }
 
 // Returns the number of copies that each frame goes through.

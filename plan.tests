@@ -129,6 +129,41 @@ test "keeping a favorite's color can give the first stage more, and that's kept 
   expect outline(Plan(stages, 64, 64)) == [(0, 2, :i444), (2, 3, :nv24)]
 }
 
+const screen = Stage { name: "screen", accepts: [:nv12, :yuyv], row_alignment: 256 }
+
+test "the color that frames arrive with is kept, or as much of it as can be" {
+  arriving = each(Format.yuyv, :i444)
+  plan = Plan([screen], 640, 480, arriving)
+  expect outline(plan) == [(0, 1, :yuyv)]
+  expect strides(plan) == [1280] and plan.layout_for(0).size == 614_400
+  expect plan.copies() == 0 and plan.loses_color() == (arriving == :i444)
+}
+
+test "frames that arrive with no more color than the favorite has change nothing" {
+  plan = each(Plan([screen], 640, 480), Plan([screen], 640, 480, arriving: :i420))
+  expect outline(plan) == [(0, 1, :nv12)]
+  expect strides(plan) == [768, 768] and plan.layout_for(0).size == 552_960
+  expect not plan.loses_color()
+}
+
+test "the color that frames arrive with isn't worth an extra copy, but its loss is reported" {
+  plan = Plan([screen, taking([:nv12])], 640, 480, arriving: :yuyv)
+  expect outline(plan) == [(0, 2, :nv12)]
+  expect plan.layout_for(0) == Plan([screen], 640, 480).layout_for(0)
+  expect plan.copies() == 0 and plan.loses_color()
+}
+
+test "the first stage needn't accept the format that frames arrive in" {
+  plan = Plan([taking([:nv12, :i444]), taking([:i420, :nv16, :nv24])], 64, 64, arriving: :yuyv)
+  expect outline(plan) == [(0, 1, :i444), (1, 2, :nv24)]
+  expect plan.copies() == 1 and not plan.loses_color()
+}
+
+test "a pipeline with no stages loses none of the color that arrives" {
+  plan = Plan([], 64, 64, arriving: each(Format.all))
+  expect plan.copies() == 0 and not plan.loses_color()
+}
+
 test "a crop for the whole pipeline has to suit every stretch" {
   plan = Plan([taking([:yuyv]), taking([:nv12]), taking([:i444])], 64, 64)
   expect plan.check_crop(Rect { x: 2, y: 2, width: 8, height: 8 }) succeeds
