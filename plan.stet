@@ -66,7 +66,7 @@ pub fn Plan.new(stages: [Stage], width: Side, height: Side, arriving: Format? = 
   // No way that needs as few keeps more of the color detail that the pipeline starts with.
   claim every rival: List<Layout>, detail: Sampling {
     if succeeds
-        and starts_with(detail, stages, result.stretches)
+        and starts_with(detail, arriving, stages, result.stretches)
         and suits(rival, stages, width, height)
         and changes(rival, rival.size) <= result.copies()
         and all_keep(rival, detail) {
@@ -110,8 +110,20 @@ pub fn Plan.copies(self) -> Size {
 
 // Whether any copy goes to a format with fewer color samples.
 pub fn Plan.loses_color(self) -> Bool {
-  claim result == any i in 1..@stretches.size {
-    not keeps_color(@stretches[i - 1].layout.format.sampling, @stretches[i].layout.format.sampling)
+  spec loses_on_arrival = @arriving is some(format)
+    and @stretches.first() is some(first)
+    and not keeps_color(format.sampling, first.layout.format.sampling)
+  claim result
+    == (loses_on_arrival or any i in 1..@stretches.size {
+      not keeps_color(
+        @stretches[i - 1].layout.format.sampling,
+        @stretches[i].layout.format.sampling,
+      )
+    })
+
+  // No stage gets less color than arrived without its saying so.
+  claim if not result and @arriving is some(format) {
+    every stretch in @stretches { has_detail(stretch.layout.format, format.sampling) }
   }
 
   for i in 1..@stretches.size {
@@ -376,9 +388,15 @@ spec fn suits(layouts: [Layout], stages: [Stage], width: Side, height: Side) -> 
   }
 }
 
-// The first stage favors a format with at least this much color detail, or is given one.
-spec fn starts_with(detail: Sampling, stages: [Stage], stretches: [Stretch]) -> Bool {
-  (stages.first() is some(stage) and has_detail(stage.accepts.first(), detail))
+// Frames arrive with at least this much color detail, or the first stage favors it or is given it.
+spec fn starts_with(
+  detail: Sampling,
+  arriving: Format?,
+  stages: [Stage],
+  stretches: [Stretch],
+) -> Bool {
+  has_detail(arriving, detail)
+    or (stages.first() is some(stage) and has_detail(stage.accepts.first(), detail))
     or has_detail(stretches.first()?.layout.format, detail)
 }
 

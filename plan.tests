@@ -399,21 +399,28 @@ fn any_stages(are_devices: Bool) -> List<Stage> {
   })
 }
 
+fn any_arrival() -> Format? {
+  if Sim.below(2) == 0 { none } else { sim.one_of(Format.all) }
+}
+
 fn any_picture(seed: u16) -> Picture { Picture { width: 1 + seed % 16, height: 1 + Sim.below(9) } }
 
 test "it needs as few copies as a search of every division" (seed: u16) {
   (picture, stages) = (any_picture(seed), any_stages(each(false, true)))
+  arriving = any_arrival()
   fewest = model_fewest_stretches(stages, Format.all, picture) else {
-    expect Plan(stages, picture.width, picture.height) fails Unusable { .. }
+    expect Plan(stages, picture.width, picture.height, arriving) fails Unusable { .. }
     return
   }
 
-  plan = Plan(stages, picture.width, picture.height)
+  plan = Plan(stages, picture.width, picture.height, arriving)
   expect plan.copies() == fewest - 1
   for i, stage in stages { expect stage.can_use(plan.layout_for(i)) }
 
-  // It keeps any color detail that the first stage favors or is given, and that costs no copy.
-  for start in [stages[0].accepts[0], plan.layout_for(0).format] {
+  // It keeps any color detail that arrives, or that the first stage favors or is given, and that
+  // costs no copy.
+  starts = [arriving, stages[0].accepts[0], plan.layout_for(0).format]
+  for start in starts.filter_map(format => format) {
     for detail in Sampling.all {
       formats = formats_within(pixels_per_color(detail))
       if formats.has(start) and model_fewest_stretches(stages, formats, picture) == fewest {
@@ -450,10 +457,11 @@ fn model_outline(
 
 test "it chooses the plan that NOTES.md describes, or names the first stage at fault" (seed: u16) {
   (picture, stages) = (any_picture(seed), any_stages(each(false, true)))
+  arriving = any_arrival()
   var expected = model_outline(stages, Format.all, picture) else {
     index = stages.find_where(stage => model_outline([stage], Format.all, picture) is none)
       else panic("stages that each work alone can be planned")
-    expect Plan(stages, picture.width, picture.height) fails Unusable {
+    expect Plan(stages, picture.width, picture.height, arriving) fails Unusable {
       index,
       name: "stage {index}",
     }
@@ -464,7 +472,9 @@ test "it chooses the plan that NOTES.md describes, or names the first stage at f
   for pixels in [2, 1] {
     formats = formats_within(pixels)
     finer = model_outline(stages, formats, picture) else continue
-    if formats.has(stages[0].accepts[0]) and finer.size == expected.size { expected = finer }
+    is_wanted =
+      formats.has(stages[0].accepts[0]) or (arriving is some(format) and formats.has(format))
+    if is_wanted and finer.size == expected.size { expected = finer }
   }
 
   // The first stretch stays, and the rest changes only if it then keeps more of that one's color.
@@ -479,7 +489,7 @@ test "it chooses the plan that NOTES.md describes, or names the first stage at f
     }
   }
 
-  plan = Plan(stages, picture.width, picture.height)
+  plan = Plan(stages, picture.width, picture.height, arriving)
   expect outline(plan) == expected
   for stretch in plan.stretches { expect_no_waste(stretch, stages[stretch.start..stretch.end]) }
 }
