@@ -16,10 +16,10 @@
 10. The five demands of such a device (one stride, fixed stride, height multiple, plane alignment and no gaps) have no effect on a pipeline that states none of them.
 11. A layout made from a report has every sample just where the report puts it. It has exactly the reported offsets, strides and size, and no border.
 12. A report may hold any whole numbers. One that the package can't take is refused, with a reason that a program can tell from the others.
-13. A plan keeps as much of the color detail that its first stage is given as any plan with as few copies can. What a plan keeps is the detail of its coarsest stretch.
+13. A plan keeps as much of the color detail that arrives, or that its first stage is given, as any plan with as few copies can. What a plan keeps is the detail of its coarsest stretch.
 
 ## Other rules
-- Among plans with the fewest copies, one is chosen that keeps the color detail of the first stage's favorite format, or as much of it as any can. After that each stretch is as long as possible, in the format that its first stage lists first. If that gives the first stretch more detail still, it stays as it is, and the rest keep that detail in the same way.
+- Among plans with the fewest copies, one is chosen that keeps the color detail of the first stage's favorite format, or of the arriving format if that has more, or as much of it as any can. After that each stretch is as long as possible, in the format that its first stage lists first. If that gives the first stretch more detail still, it stays as it is, and the rest keep that detail in the same way.
 - Color detail is never worth an extra copy.
 - Memory never outweighs a copy. Stages share a buffer whenever some layout meets all of their demands, even if its stride is wider than any of them needs alone. Alignments of 4096 and 1000 give a 1080p NV12 frame 829 MB, and only a largest or a fixed stride prevents that.
 - Of the layouts that a stretch could share, it gets the one with the least strides, and then the least offsets.

@@ -54,6 +54,11 @@ Only `name` and `accepts` have to be given. `one_stride` and `no_gaps` ask nothi
 
 A sample is one byte. A side has 1 to 65,536 pixels, as in AV1 and VP9, and a border 0 to 65,536. A height multiple has the range of a side. A row alignment or a stride is from 1 to 2^31 - 1, and a plane alignment is a power of two up to 2,097,152. Except in a Report, a number outside its range panics, so test one from outside with `Side.of(n)`, `Pixels.of(n)`, `Stride.of(n)` or `PlaneAlignment.of(n)`.
 
+## Plans
+A plan has the fewest copies that the stages allow, and **color is never worth an extra copy.** Among the plans with that few, it keeps the color detail of the first stage's favorite format, and of the format that the first stage is given, or as much of it as any of them can.
+
+If frames come from outside the pipeline, as from a driver, give their format, as in `Plan(stages, 640, 480, arriving: :yuyv)`. The plan then keeps that detail in the same way, and `loses_color()` is also true if the first stretch has less. The first stage needn't accept that format. `copies()` still counts only the copies between stages.
+
 ## A device that finds the planes itself
 This encoder is told one address and one stride. It rounds the height up to 16 rows, halves the stride for the color planes, and expects each plane right after the one before.
 
@@ -109,8 +114,12 @@ fn main() {
   display = Stage { name: "display", accepts: [:nv12], row_alignment: 256 }
   Console.print("{encoder.can_use(decoded)} and {display.can_use(decoded)}")  // true and false
 
+  // A plan that's told what arrives keeps its color if it can, and says when it can't.
+  plan = Plan([display], decoded.width, decoded.height, arriving: decoded.format)
+  Console.print("{plan.loses_color()}")  // false
+
   frame = decoded.new_buffer()  // This stands for the driver's buffer.
-  layout = Plan([display], 1920, 1080).layout_for(0)
+  layout = plan.layout_for(0)
   var shown = layout.new_buffer()
   framebuf.repack(frame, decoded, edit shown, layout)
 }
@@ -139,8 +148,9 @@ A size within the limit can still be more than you have memory for, so check one
 | Call | What it does |
 |-|-|
 | `Plan(stages, width, height)` | Divides the stages into `stretches`, each with a `start`, an `end` and a `layout`. It fails with `Unusable` if a stage can't take the picture even by itself |
-| `plan.layout_for(i)`, `plan.copies()` | The layout that stage i receives, and the copies for each frame |
-| `plan.loses_color()` | Whether a copy goes to a format with fewer color samples |
+| `Plan(stages, width, height, arriving: format)` | The same, for frames that arrive in that format |
+| `plan.layout_for(i)`, `plan.copies()` | The layout that stage i receives, and the copies between stages for each frame |
+| `plan.loses_color()` | Whether a copy goes to a format with fewer color samples, including one from the arriving format to the first stretch's |
 | `layout.size`, `layout.planes` | The bytes in a buffer, and each plane's `offset`, `stride`, `row_size`, `rows` and `padding_rows` |
 | `Layout.tight(format, width, height)` | The layout with no padding, as in a raw video file |
 | `Layout.from_report(report)` | The layout that a driver reports. It fails with a `ReportError` |
@@ -168,9 +178,9 @@ These hold for every format, size and layout, within the limits under "Where the
 - Each stride is the smallest that the stretch's stages could share in its format. Each plane's last row, padding or not, has a whole stride.
 - A stretch's `buffer_alignment` is a multiple of each of its stages' row and plane alignments.
 - `copies()` counts every change of layout from one stage to the next, and no other choice of layouts needs fewer.
-- Take the color detail of the first stage's favorite format, or of the format that it's given. If any choice of layouts with as few copies has that much at every stage, so does the plan. The same goes for any lesser detail.
+- Take the color detail of the arriving format, of the first stage's favorite, or of the format that the first stage is given. If any choice of layouts with as few copies has that much at every stage, so does the plan. The same goes for any lesser detail.
 - A pipeline is refused only if some stage can use no layout at all, and `Unusable` has such a stage's index and name.
-- `loses_color()` is true exactly when some stretch's format has less color detail than the one before it.
+- `loses_color()` is true exactly when some stretch's format has less color detail than the one before it, or the first has less than the arriving format. When it's false, every stage has at least the detail that arrived.
 
 **Devices.** These hold for any layout that a stage `can_use`, which includes the one that a plan gives it.
 - A device with `no_gaps` finds every sample from its demands, the first plane's offset and that plane's stride. One with only `one_stride` also has to be told each plane's offset.
@@ -199,7 +209,7 @@ These hold for every format, size and layout, within the limits under "Where the
 
 **Where the proofs stop**
 - Fewest copies, most color, smallest strides and "no layout at all" are proved only among the layouts that this package can describe. In those, the planes lie one after another in the format's order, each border is rounded up to whole color samples, left and right borders never share bytes, and rows below the picture have a whole stride. A buffer that's arranged by hand can sometimes save a copy, or fit a stage that's refused here.
-- A plan covers only the copies between its stages. `copies()` and `loses_color()` leave out a copy from a driver's buffer into the first stage's.
+- `copies()` leaves out a copy from a driver's buffer into the first stage's. So does `loses_color()`, unless the plan was told the arriving format.
 - Alignment is proved of offsets from the buffer's start, and not of addresses.
 - The proofs take format.stet's description of the formats as given: how many planes each has, how large they are, which bytes hold Y, U and V, which pixels share a sample, and what color stride `one_stride` gives. They show that those facts agree with each other, but not that NV21, say, means what your camera means by it.
 

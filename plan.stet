@@ -39,8 +39,8 @@ Unusable is Shown {
 }
 
 // Finds layouts that need the fewest copies. If several plans do, it takes one that keeps the color
-// detail of the first stage's favorite format, and of the format that the first stage is given, or
-// as much of it as any of them can.
+// detail of the format that frames arrive in, of the first stage's favorite and of the one that the
+// first stage is given, or as much of it as any of them can.
 pub fn Plan.new(stages: [Stage], width: Side, height: Side, arriving: Format? = none) -> Plan
     fails Unusable {
   claim terminates
@@ -83,7 +83,8 @@ pub fn Plan.new(stages: [Stage], width: Side, height: Side, arriving: Format? = 
   for done, detail in [Sampling.yuv422, :yuv444] {
     invariant every stretch in stretches { Int(stretch.layout.format.sampling) >= done }
 
-    if not favors(stages, detail) and not keeps(stretches.first_items(1), detail) { break }
+    arrives = arriving is some(format) and format.sampling.is_at_least(detail)
+    if not (arrives or favors(stages, detail) or keeps(stretches.first_items(1), detail)) { break }
     if keeps(stretches, detail) { continue }
 
     finer = divide_keeping(detail, stages, width, height) else break
@@ -94,7 +95,7 @@ pub fn Plan.new(stages: [Stage], width: Side, height: Side, arriving: Format? = 
   Plan { width, height, stage_count: stages.size, stretches, arriving }
 }
 
-// Returns the number of copies that each frame goes through.
+// Returns the number of copies that each frame goes through between the stages.
 pub fn Plan.copies(self) -> Size {
   // It leaves none out. `Plan.new` claims that no layouts need fewer, so it adds none either.
   claim every given: List<Layout> {
@@ -108,7 +109,7 @@ pub fn Plan.copies(self) -> Size {
   max(@stretches.size - 1, 0)
 }
 
-// Whether any copy goes to a format with fewer color samples.
+// Whether any copy goes to a format with fewer color samples, even one from the arriving format.
 pub fn Plan.loses_color(self) -> Bool {
   spec loses_on_arrival = @arriving is some(format)
     and @stretches.first() is some(first)
@@ -124,6 +125,10 @@ pub fn Plan.loses_color(self) -> Bool {
   // No stage gets less color than arrived without its saying so.
   claim if not result and @arriving is some(format) {
     every stretch in @stretches { has_detail(stretch.layout.format, format.sampling) }
+  }
+
+  if @arriving is some(format) and not keeps(@stretches.first_items(1), format.sampling) {
+    return true
   }
 
   for i in 1..@stretches.size {
