@@ -21,7 +21,7 @@
 ## Other rules
 - Among plans with the fewest copies, one is chosen that keeps the color detail of the first stage's favorite format, or of the arriving format if that has more, or as much of it as any can. After that each stretch is as long as possible, in the format that its first stage lists first. If that gives the first stretch more detail still, it stays as it is, and the rest keep that detail in the same way.
 - Color detail is never worth an extra copy.
-- Memory never outweighs a copy. Stages share a buffer whenever some layout meets all of their demands, even if its stride is wider than any of them needs alone. Alignments of 4096 and 1000 give a 1080p NV12 frame 829 MB, and only a largest or a fixed stride prevents that.
+- Memory never outweighs a copy. Stages share a buffer whenever some layout meets all of their demands, even if its stride is wider than any of them needs alone. Only a largest or a fixed stride limits the buffer.
 - Of the layouts that a stretch could share, it gets the one with the least strides, and then the least offsets.
 - Any two formats are one copy apart. That includes I420 and YV12, and a change of color resolution, which may lose color detail.
 - Planes lie in the format's order. In a plan's layouts the last row of each, padding or not, has a whole stride. In a crop or a reported layout, the picture's last row needn't.

@@ -59,6 +59,26 @@ A plan has the fewest copies that the stages allow, and **color is never worth a
 
 If frames come from outside the pipeline, as from a driver, give their format, as in `Plan(stages, 640, 480, arriving: :yuyv)`. The plan then keeps that detail in the same way, and `loses_color()` is also true if the first stretch has less. The first stage needn't accept that format. `copies()` still counts only the copies between stages.
 
+**Memory never outweighs a copy, so a buffer can be far larger than its picture.** Stages share one whenever some layout meets all of their demands, however wide its stride, and nothing warns of it. Here a 3 MB picture gets a 1.7 GB buffer. To prevent that, give a stage a `max_stride`.
+
+```stet
+import video/framebuf { Plan, Stage }
+
+fn main() {
+  camera = Stage { name: "camera", accepts: [:i420], no_gaps: true }
+  display = Stage { name: "display", accepts: [:i420], plane_alignment: 2_097_152 }
+
+  // With no gaps, only a wider stride can move each plane to where the display needs it.
+  huge = Plan([camera, display], 1920, 1080)
+  Console.print("{huge.copies()} copies in {huge.layout_for(0).size} bytes")  // 0 and 1698693120
+
+  // With a largest stride, the two can't share a buffer, so each gets a small one.
+  plan = Plan([Stage { ..camera, max_stride: 4096 }, display], 1920, 1080)
+  (from, to) = (plan.layout_for(0).size, plan.layout_for(1).size)
+  Console.print("{plan.copies()} copy from {from} bytes to {to}")  // 1 and 3110400 and 4712704
+}
+```
+
 ## A device that finds the planes itself
 This encoder is told one address and one stride. It rounds the height up to 16 rows, halves the stride for the color planes, and expects each plane right after the one before.
 

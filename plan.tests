@@ -10,6 +10,8 @@ fn outline(plan: Plan) -> List<(Int, Int, Format)> {
 
 fn strides(plan: Plan) -> List<Int> { plan.layout_for(0).planes.map(plane => Int(plane.stride)) }
 
+fn sizes(plan: Plan) -> List<Int> { plan.stretches.map(stretch => Int(stretch.layout.size)) }
+
 fn taking(accepts: [Format]) -> Stage { Stage { name: "stage", accepts } }
 
 const camera = Stage { name: "camera", accepts: [:yuyv, :nv12], row_alignment: 4 }
@@ -180,7 +182,7 @@ test "a pipeline with no stages still refuses a crop that's empty or outside the
   expect plan.check_crop(Rect { x: 1, y: 1, width: 63, height: 47 }) succeeds
 }
 
-// These five show rules in NOTES.md that can cost a copy or memory.
+// These six show rules in NOTES.md that can cost a copy or memory.
 
 test "one stage's left border and another's right border don't share bytes" {
   left = Stage { ..taking([:nv12]), border: Border { left: 16 } }
@@ -207,6 +209,14 @@ test "formats that differ only in the order of their planes cost a copy" {
 test "memory is never worth an extra copy" {
   stages = [4096, 1000].map(row_alignment => Stage { ..taking([:nv12]), row_alignment })
   expect Plan(stages, 1920, 1080).layout_for(0).size == 829_440_000
+}
+
+test "a largest stride keeps a small picture out of a huge buffer" {
+  gapless = Stage { ..taking([:i420]), no_gaps: true }
+  paged = Stage { ..taking([:i420]), plane_alignment: 2_097_152 }
+  expect sizes(Plan([gapless, paged], 1920, 1080)) == [1_698_693_120]
+  expect sizes(Plan([Stage { ..gapless, max_stride: 4096 }, paged], 1920, 1080))
+    == [3_110_400, 4_712_704]
 }
 
 // The model tries every stride for each plane, and every way of cutting the pipeline.
