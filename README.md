@@ -164,6 +164,36 @@ Any Ints may be given, and none of them panics. A report that can't be taken fai
 
 A size within the limit can still be more than you have memory for, so check one that you don't trust before you call `new_buffer()`.
 
+## Two buffers of a pool
+**Don't pick the source and the target from one list by index,** as in `repack(pool[from], tile, edit pool[to], tile)`. Unless the compiler can see that the two differ, it copies the whole source buffer on every call, and gives no warning. The 8,040 tiles below then take hundreds of times as long. Use `edit_two`, which copies nothing, or keep the buffers in separate variables.
+
+```stet
+import video/framebuf { Layout, PlaneView, Rect }
+
+fn main() {
+  layout = Layout.tight(:nv12, 1920, 1080)
+  var pool = List.filled(2, layout.new_buffer())
+  for frame in 0..4 {
+    (from, to) = (frame % 2, (frame + 1) % 2)
+    pool[from].fill(u8(100 + frame))  // This stands for drawing the frame.
+
+    // It panics if the two indexes are the same.
+    pool.edit_two(from, to, (source, target) => {
+      for row in 0..67 {
+        for column in 0..120 {
+          tile = layout.crop(Rect { x: 16 * column, y: 16 * row, width: 16, height: 16 })
+          framebuf.repack(source, tile, edit target, tile)
+        }
+      }
+    })
+  }
+
+  Console.print("{PlaneView(pool[0], layout, 0).row(0)[0]}")  // 103
+}
+```
+
+`stet check FILE --copies` lists the places where a program makes such a copy.
+
 ## Calls
 | Call | What it does |
 |-|-|
@@ -180,7 +210,7 @@ A size within the limit can still be more than you have memory for, so check one
 | `layout.crop(rect)` | The layout of part of the same buffer. It fails with `:empty`, `:outside_picture` or `:splits_color` |
 | `layout.check_crop(rect)`, `plan.check_crop(rect)` | Just the check, for one layout or for every stretch |
 | `stage.can_use(layout)` | Whether a layout meets a stage's demands. Ask before you hand it a crop, which has no border or padding rows, may not be aligned, and may have gaps |
-| `framebuf.repack(source, layout, edit target, layout)` | Copies a picture between any two layouts of one size, including crops |
+| `framebuf.repack(source, layout, edit target, layout)` | Copies a picture between any two layouts of one size, including crops. If both buffers are in one list, see "Two buffers of a pool" |
 | `framebuf.fill_borders(edit buffer, layout)` | Repeats the picture's edges into its borders. Nothing else fills them |
 
 The buffers are yours, and any with at least `layout.size` bytes will do. **Offsets are aligned from the buffer's start.** If a device needs aligned addresses, get its buffer from an allocator that can place it at a multiple of the stretch's `buffer_alignment`, which covers its stages' row and plane alignments. `new_buffer()` doesn't promise that.

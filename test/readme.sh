@@ -24,4 +24,8 @@ for example in $folder/*.stet; do
       if (!is_right) { print example " printed \"" $2 "\", and not " $1; exit 1 }
     }
   '
+
+  # An example mustn't teach a call for which the compiler copies a whole buffer.
+  stet check "$example" --copies > $folder/copies
+  if grep 'repack(.*‹copy›' $folder/copies; then exit 1; fi
 done
