@@ -11,7 +11,7 @@
 5. A copy delivers the same picture: brightness exactly, and color exactly unless the new arrangement has fewer color samples.
 6. A copy writes only the picture that it was asked to write, and a refused one writes nothing.
 7. Filling borders gives each of their samples the picture's nearest one, and changes no pixel, and no padding that isn't also border.
-8. No call panics or runs forever, given arguments in range.
+8. No call panics or runs forever, given arguments in range, and a program that says `must not panic` can be released with any of them.
 9. A device that works out the planes' places from its demands, the first plane's offset and that plane's stride finds every sample where the layout has it. Writing its padding rows never touches the picture, another plane or anything outside the buffer.
 10. The five demands of such a device (one stride, fixed stride, height multiple, plane alignment and no gaps) have no effect on a pipeline that states none of them.
 11. A layout made from a report has every sample just where the report puts it. It has exactly the reported offsets, strides and size, and no border.

@@ -255,7 +255,7 @@ These hold for every format, size and layout, within the limits under "Where the
 - `fill_borders` is refused exactly when the buffer is too short, and then it writes nothing. Otherwise each sample in a border becomes the picture's nearest one, and the picture's pixels stay as they were. So does all padding, apart from padding rows that are also border.
 - A YUYV or UYVY row of odd width has one spare Y. A copy and `fill_borders` both set it to the last pixel's.
 
-**Panics.** Nothing in the package can panic or overflow, given arguments in range. Planning, taking a report, copying and filling always end. Running out of memory isn't covered, and a copy allocates a few rows of scratch space on each call.
+**Panics.** Nothing in the package can panic or overflow, given arguments in range. So a program that says `must not panic` can use it, if it can prove that its own arguments are in range. Planning, taking a report, copying and filling always end. Running out of memory isn't covered, and a copy allocates a few rows of scratch space on each call.
 
 **Where the proofs stop**
 - Fewest copies, most color, smallest strides and "no layout at all" are proved only among the layouts that this package can describe. In those, the planes lie one after another in the format's order, each border is rounded up to whole color samples, left and right borders never share bytes, and rows below the picture have a whole stride. A buffer that's arranged by hand can sometimes save a copy, or fit a stage that's refused here.
@@ -268,6 +268,7 @@ These hold for every format, size and layout, within the limits under "Where the
 - Which plan is chosen among those that have the fewest copies and keep that color, that its offsets, size, borders and alignment are no larger than they need be, and that `Unusable` names the first stage at fault. Those are compared with a slow model.
 - That a pipeline with none of the five demands from `one_stride` to `no_gaps` is planned as it was before they were added, against the same model and sizes that were worked out by hand.
 - Which reason a refused crop or copy gives, the numbers in a refused copy's failure, and the words in any failure.
+- That a separate program which says `must not panic` and makes each call is released, and that the examples on this page run as shown.
 - That a report which is refused with `:no_room_for_padding` would be taken without its padded height, and that swapped planes are called out of order even if they don't fit either.
 
 Copies and borders are also compared with plain versions that go a sample at a time, reports with a model that lists their bytes, and test/large.stet runs the widest and tallest pictures through a real build.

@@ -61,7 +61,7 @@ spec fn extends(edge: [u8], row: [u8], layout: Layout, component: Component) -> 
 }
 
 fn fill_plane(edit buffer: [u8], layout: Layout, i: Size) {
-  proved require i < layout.planes.size and layout.size <= buffer.size
+  require i < layout.planes.size and layout.size <= buffer.size
 
   claim same_outside(old buffer, buffer, layout.planes[i])
   claim plane_is_filled(old buffer, buffer, layout, i)
@@ -82,8 +82,8 @@ fn fill_plane(edit buffer: [u8], layout: Layout, i: Size) {
 
 // Fills the left and right borders of a channel that has `count` samples in each row.
 fn fill_sides(edit buffer: [u8], plane: Plane, channel: Channel, count: Side) {
-  proved require plane.end_byte() <= buffer.size
-  proved require plane.left % channel.step == 0 and count * channel.step <= plane.row_size
+  require plane.end_byte() <= buffer.size and count * channel.step <= plane.row_size
+  proved require plane.left % channel.step == 0
 
   spec start = plane.left + channel.first
   spec end = start + (count - 1) * channel.step
@@ -114,7 +114,7 @@ fn fill_sides(edit buffer: [u8], plane: Plane, channel: Channel, count: Side) {
 
 // Repeats the sample at `first` to the start of the row, and the one at `last` to its end.
 inline fn repeat_ends(edit row: [u8], channel: Channel, first: Size, last: Size) {
-  proved require first <= last < row.size
+  require first <= last < row.size
   proved require first % channel.step == channel.first and last % channel.step == channel.first
 
   claim has_ends_repeated(old row, row, channel, first, last)
@@ -151,7 +151,7 @@ inline fn repeat_ends(edit row: [u8], channel: Channel, first: Size, last: Size)
 
 // Repeats the picture's first row in the top border, and its last row in the bottom one.
 fn repeat_rows(edit buffer: [u8], plane: Plane) {
-  proved require plane.end_byte() <= buffer.size and plane.rows >= 1
+  require plane.end_byte() <= buffer.size and plane.rows >= 1
 
   claim same_outside(old buffer, buffer, plane)
   claim rows_are_repeated(old buffer, buffer, plane, plane.rows + plane.bottom)
@@ -170,8 +170,8 @@ fn repeat_rows(edit buffer: [u8], plane: Plane) {
 }
 
 inline fn copy_row(edit buffer: [u8], plane: Plane, from: Int, to: Int) {
-  proved require plane.end_byte() <= buffer.size
-  proved require 0 <= from < plane.rows and -plane.top <= to < plane.rows + plane.bottom
+  require plane.end_byte() <= buffer.size
+  require 0 <= from < plane.rows and -plane.top <= to < plane.rows + plane.bottom
 
   claim same_outside(old buffer, buffer, plane)
   claim every y in -plane.top..plane.rows + plane.bottom {

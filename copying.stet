@@ -88,28 +88,27 @@ pub spec fn merged(
   ) / 4
 }
 
-type Picture { buffer: [u8], layout: read Layout }
-  claim @layout.size <= @buffer.size
+type Picture { buffer: [u8], layout: read Layout } where layout.size <= buffer.size
 
 // Rows that are built here before they're interleaved.
 type Scratch { brightness: List<u8>, pairs: List<u8>, colors: ColorRows }
 type ColorRows { even: List<u8>, odd: List<u8> }
 
 // How many samples a row of pixels has.
-spec fn samples_across(width: Int, sampling: Sampling) -> Int {
+fn samples_across(width: Side, sampling: Sampling) -> Int {
   if sampling.across == 1 { width } else { (width + 1) / 2 }
 }
 
-spec fn Scratch.fits(self, count: Int) -> Bool {
+fn Scratch.fits(self, count: Size) -> Bool {
   @brightness.size == 2 * count and @pairs.size == 2 * count and @colors.fit(count)
 }
 
-spec fn ColorRows.fit(self, count: Int) -> Bool { @even.size == count and @odd.size == count }
+fn ColorRows.fit(self, count: Size) -> Bool { @even.size == count and @odd.size == count }
 
 // Goes down the picture once, so that a source row is still in the cache each time it's needed.
 fn convert(source: Picture, edit target: [u8], layout: Layout) {
-  proved require layout.width == source.layout.width and layout.height == source.layout.height
-  proved require layout.size <= target.size
+  require layout.width == source.layout.width and layout.height == source.layout.height
+  require layout.size <= target.size
 
   claim layout.same_outside_picture(old target, target)
   claim is_copy(source.buffer, source.layout, target, layout)
@@ -154,10 +153,11 @@ fn Picture.plane_row(
 ) {
   spec count = samples_across(@layout.width, target.sampling)
 
-  proved require 0 <= y < @layout.height and plane < target.plane_count()
-  proved require scratch.fits(count) and out.size == bytes_in_row(target, plane, @layout.width)
+  require 0 <= y < @layout.height and plane < target.plane_count()
+  require scratch.fits(samples_across(@layout.width, target.sampling))
+    and out.size == target.block(plane).bytes_for(@layout.width)
 
-  proved require y % target.block(plane).height == 0
+  require y % target.block(plane).height == 0
 
   claim scratch.fits(count)
   claim @fills_row(out, target, plane, y)
@@ -170,7 +170,7 @@ fn Picture.plane_row(
 }
 
 inline fn Picture.brightness_row(self, y: Int, edit out: [u8]) {
-  proved require 0 <= y < @layout.height and out.size == @layout.width
+  require 0 <= y < @layout.height and out.size == @layout.width
 
   claim every x, byte in out { byte == @layout.sample(@buffer, :y, x, y) }
 
@@ -179,8 +179,8 @@ inline fn Picture.brightness_row(self, y: Int, edit out: [u8]) {
 
 // One of the source's color channels, at the target's sampling.
 fn Picture.color_row(self, y: Int, channel: Channel, target: Sampling, edit out: [u8]) {
-  proved require 0 <= y < @layout.height and y % target.down == 0 and @has_color_in(channel.plane)
-  proved require if @layout.format.sampling.across == target.across {
+  require 0 <= y < @layout.height and y % target.down == 0 and @has_color_in(channel.plane)
+  require if @layout.format.sampling.across == target.across {
     channel.step * out.size <= @layout.planes[channel.plane].row_size
   } else {
     out.size == samples_across(@layout.width, target)
@@ -208,8 +208,9 @@ fn Picture.color_row(self, y: Int, channel: Channel, target: Sampling, edit out:
 fn Picture.paired_row(self, y: Int, target: Format, edit scratch: ColorRows, edit out: [u8]) {
   spec count = samples_across(@layout.width, target.sampling)
 
-  proved require 0 <= y < @layout.height and y % target.sampling.down == 0
-  proved require scratch.fit(count) and out.size == 2 * count
+  require 0 <= y < @layout.height and y % target.sampling.down == 0
+  require scratch.fit(samples_across(@layout.width, target.sampling))
+    and out.size == 2 * samples_across(@layout.width, target.sampling)
 
   claim scratch.fit(count)
   claim every i in 0..count {
@@ -246,8 +247,9 @@ fn Picture.paired_row(self, y: Int, target: Format, edit scratch: ColorRows, edi
 fn Picture.packed_row(self, y: Int, target: Format, edit scratch: Scratch, edit out: [u8]) {
   spec count = samples_across(@layout.width, target.sampling)
 
-  proved require 0 <= y < @layout.height and target.family is :packed
-  proved require scratch.fits(count) and out.size == 4 * count
+  require 0 <= y < @layout.height and target.family is :packed
+  require scratch.fits(samples_across(@layout.width, target.sampling))
+    and out.size == 4 * samples_across(@layout.width, target.sampling)
 
   claim scratch.fits(count)
   claim every x in 0..2 * count {
@@ -290,7 +292,7 @@ fn Picture.packed_row(self, y: Int, target: Format, edit scratch: Scratch, edit 
 
 // Returns the source's row that has a color channel's samples for a row of pixels.
 fn Picture.color_bytes(self, channel: Channel, y: Int) -> [u8] {
-  proved require 0 <= y < @layout.height and @has_color_in(channel.plane)
+  require 0 <= y < @layout.height and @has_color_in(channel.plane)
 
   claim result.size == @layout.planes[channel.plane].row_size
   claim result == @row_with(channel, y)
@@ -298,6 +300,6 @@ fn Picture.color_bytes(self, channel: Channel, y: Int) -> [u8] {
   row(@buffer, @layout.planes[channel.plane], y / @layout.format.sampling.down)
 }
 
-spec fn Picture.has_color_in(self, plane: Int) -> Bool {
+fn Picture.has_color_in(self, plane: Int) -> Bool {
   plane == @layout.format.channel(:u).plane or plane == @layout.format.channel(:v).plane
 }

@@ -99,7 +99,7 @@ pub fn Layout.crop(self, rect: Rect) -> Layout fails CropError {
 fn Plane.crop(self, block: Block, x: Pixels, y: Pixels, width: Side, height: Side) -> Plane {
   require block.bytes_for(x) + block.bytes_for(width) <= @row_size
   require block.rows_for(y) + block.rows_for(height) <= @rows
-  proved require @end_byte() <= 1 << 56
+  require @end_byte() <= 1 << 56
 
   claim is_within(result, self)
 

@@ -52,15 +52,14 @@ pub type Plane {
   pub readonly padding_rows: Pixels,  // They start right below the picture, as its border does.
 }
   // A row and its borders don't reach the next row's, or start before the buffer does.
-  claim @left + @row_size + @right <= @stride
-  claim @first_byte() >= 0
+  where left + row_size + right <= stride and top * stride + left <= offset
 
 Plane is Equal
 
 // The plane's first byte and the one after its last, counting its borders.
 pub spec fn Plane.first_byte(self) -> Int { @offset - @top * @stride - @left }
 
-pub spec fn Plane.end_byte(self) -> Int {
+pub fn Plane.end_byte(self) -> Int {
   @offset + (@rows + @bottom - 1) * @stride + @row_size + @right
 }
 
@@ -116,15 +115,20 @@ pub type Layout {
   pub readonly planes: List<Plane>,
   pub readonly size: Size,  // The bytes that a buffer needs.
 }
-  claim @planes.size == @format.plane_count()
+  // These are what indexing relies on. They're a `where`, since a type's claim removes no guards,
+  // and each has its own `every`, since the compiler can't prove them as one.
+  where planes.size == format.plane_count(),
+    every i in 0..planes.size { planes[i].row_size == format.block(i).bytes_for(width) },
+    every i in 0..planes.size { planes[i].rows == format.block(i).rows_for(height) },
+    every i in 0..planes.size { planes[i].end_byte() <= size }
   claim every i, plane in @planes { has_shape(plane, @format, i, @width, @height, @border) }
-  // The planes are inside the buffer, and share no byte.
-  claim every plane in @planes { plane.end_byte() <= @size }
+
+  // The planes share no byte.
   claim every i in 0..@planes.size {
     every j in 0..i { @planes[j].end_byte() <= @planes[i].first_byte() }
   }
 
-  // The same goes for their padding rows.
+  // Their padding rows are inside the buffer too, and end before the next plane.
   claim every plane in @planes { plane.has_room_before(@size) }
   claim every i in 0..@planes.size {
     every j in 0..i { @planes[j].has_room_before(@planes[i].first_byte()) }
@@ -286,15 +290,13 @@ internal fn Layout.padded(
 
   claim result.size == end_of_planes(result.planes, result.planes.size)
 
-  var strides: Strides = [1; 3]
-  for i in 0..format.plane_count() {
-    strides[i] = least_stride(format.block(i), width, border, alignment)
-  }
-
-  Layout.with_strides(format, width, height, border, 0, strides, alignment)
+  first = least_stride(format.block(0), width, border, alignment)
+  last = least_stride(format.block(format.plane_count() - 1), width, border, alignment)
+  Layout.with_strides(format, width, height, border, 0, [first, last, last], alignment)
 }
 
-// A stride for each plane. Those past a format's last plane mean nothing.
+// A stride for each plane. Those past a format's last plane mean nothing. Two color planes are
+// always alike, so the first plane and the last decide all three.
 internal type Strides = [Stride; 3]
 
 // Puts the planes one after another, each with its first picture byte at a multiple of the
@@ -308,7 +310,7 @@ internal fn Layout.with_strides(
   strides: Strides,
   alignment: BufferAlignment,
 ) -> Layout {
-  proved require every i in 0..format.plane_count() {
+  require every i in 0..format.plane_count() {
     bordered_row_size(format.block(i), width, border) <= strides[i]
   }
 
@@ -346,6 +348,9 @@ internal fn Layout.with_strides(
 
     // The last row gets a whole stride too, since drivers and vector code expect one.
     size = plane.offset + plane.room() * stride
+
+    // Without this step, the search takes half a minute.
+    prove every earlier in planes { earlier.end_byte() <= plane.first_byte() }
     planes.push(plane)
   }
 

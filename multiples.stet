@@ -8,11 +8,11 @@ type Positive = Int where 1 <= it < 1 << 31
 type Small = Int where 1 <= it <= 1 << 24
 
 internal fn least_common_multiple(a: Positive, b: Positive) -> Int {
-  claim 1 <= result <= a * b and result % a == 0 and result % b == 0
+  claim a <= result <= a * b and result % a == 0 and result % b == 0
   claim every n: Size { (n % result == 0) == (n % a == 0 and n % b == 0) }
 
   common = a.gcd(b)
-  multiple = a / common * b
+  multiple = b.ceil_div(common) * a  // It divides exactly, but this way it's plainly at least `a`.
 
   // Both numbers divide it, and then it's shown to divide every other such number.
   proof is_common_multiple(a, b, common, multiple)

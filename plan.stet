@@ -26,7 +26,7 @@ pub type Plan {
   pub readonly stage_count: Size,
   pub readonly stretches: List<Stretch>,
   pub readonly arriving: Format?,  // The format that frames arrive in, if the plan was told it.
-}
+} where (stretches.last()?.end else 0) == stage_count
   claim cover(@stretches, @stage_count)
 
 // A stage that couldn't take the picture even with a buffer to itself.

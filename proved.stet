@@ -3,7 +3,8 @@
 // arguments.
 
 import ./borders { is_filled }
-import ./format { bytes_in_row, keeps_color, rows_in_plane }
+import ./copying { merged }
+import ./format { Sampling, bytes_in_row, keeps_color, rows_in_plane }
 import ./framebuf {
   Component, Layout, Plan, Plane, Rect, Report, Side, Stage, bordered_row, fill_borders, repack,
   row,
@@ -213,9 +214,28 @@ pub fn copy_keeps_the_picture(source: [u8], from: Layout, edit target: [u8], to:
         }
       }
     }
+  } by {
+    if succeeds and (component is :y or keeps_color(from.format.sampling, to.format.sampling)) {
+      merges_nothing(source, from, component, to.format.sampling_of(component), x, y)
+    }
   }
 
   repack(source, from, edit target, to)
+}
+
+// The pixels that share a sample in the target already share one in the source.
+proof fn merges_nothing(
+  source: [u8],
+  from: Layout,
+  component: Component,
+  to: Sampling,
+  x: Int,
+  y: Int,
+) {
+  require 0 <= x < from.width, 0 <= y < from.height
+  require keeps_color(from.format.sampling_of(component), to)
+
+  claim merged(source, from, component, to, x, y) == from.sample(source, component, x, y)
 }
 
 // A copy into part of a picture leaves every other pixel as it was, in color as well as brightness.

@@ -95,6 +95,12 @@ fn Report.padding(self, height: Side) -> Pixels? {
 
 // Checks that planes with no borders lie one after another, inside the buffer.
 fn check_places(planes: [Plane], size: Size) fails ReportError {
+  require every plane in planes { plane.right == 0 and plane.bottom == 0 }
+
+  claim if succeeds {
+    every i in 0..planes.size { planes[i].end_byte() <= size }
+  }
+
   // The order comes first, since planes that were swapped often don't fit either.
   for i in 1..planes.size {
     if planes[i].offset < planes[i - 1].offset { fail :out_of_order(i) }

@@ -286,20 +286,13 @@ internal fn Demands.strides(self, format: Format, width: Side, height: Side) -> 
   }
 
   if @needs_a_gap(format, height) { return none }
-  var strides: Strides = [1; 3]
-  for i in 0..format.plane_count() {
-    invariant every j in 0..i {
-      @least_stride(format, j, width, height) == strides[j] and strides[j] <= @max_stride
-    }
-
-    stride = try @least_stride(format, i, width, height)
-    if stride > @max_stride { return none }
-    strides[i] = stride
-  }
+  first = try @least_stride(format, 0, width, height)
+  last = try @least_stride(format, format.plane_count() - 1, width, height)
+  if max(first, last) > @max_stride { return none }
 
   // The first stride is at least the fixed one, and is more only if that's too small or unaligned.
-  if @fixed_stride is some(fixed) and strides[0] != fixed { return none }
-  strides
+  if @fixed_stride is some(fixed) and first != fixed { return none }
+  [first, last, last]
 }
 
 // Whether some stage takes no gaps, and yet something has to lie between the planes.
@@ -352,13 +345,11 @@ fn Demands.least_unit(self, format: Format, width: Side, height: Side) -> Stride
     if @admits_unit(format, width, height, other) { result is some(unit) and unit <= other }
   }
 
-  var least = 1
-  for i in 0..format.plane_count() {
-    invariant 1 <= least <= stride_limit
-    invariant every other: Stride { (least <= other) == @is_long_enough(format, width, other, i) }
-
-    least = max(least, @least_bytes(format, i, width).ceil_div(format.stride_units(i)))
-  }
+  last = format.plane_count() - 1  // Any plane between the first and the last is like the last.
+  least = max(
+    @least_bytes(format, 0, width).ceil_div(format.stride_units(0)),
+    @least_bytes(format, last, width).ceil_div(format.stride_units(last)),
+  )
 
   Stride.of(least.round_up(try @unit_alignment(format, height)))
 }

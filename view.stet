@@ -19,8 +19,7 @@ internal fn check_size(buffer: [u8], layout: Layout) fails ShortBuffer {
 }
 
 // Reads one plane where it lies, with no copy.
-pub type PlaneView { pub readonly plane: Plane, buffer: [u8] }
-  claim @plane.end_byte() <= @buffer.size
+pub type PlaneView { pub readonly plane: Plane, buffer: [u8] } where plane.end_byte() <= buffer.size
 
 // The whole buffer that the view looks into.
 pub spec fn PlaneView.bytes(self) -> [u8] { @buffer }
