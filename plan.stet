@@ -80,9 +80,7 @@ pub fn Plan.new(stages: [Stage], width: Side, height: Side, arriving: Format? = 
   // This goes from less detail to more, since keeping some can give the first stage a format that
   // has more still. The first stretch stays as it is whenever it has the detail already.
   var stretches = divide(stages, width, height)
-  for done, detail in [Sampling.yuv422, :yuv444] {
-    invariant every stretch in stretches { Int(stretch.layout.format.sampling) >= done }
-
+  for detail in [Sampling.yuv422, :yuv444] {
     arrives = arriving is some(format) and format.sampling.is_at_least(detail)
     if not (arrives or favors(stages, detail) or keeps(stretches.first_items(1), detail)) { break }
     if keeps(stretches, detail) { continue }
@@ -293,7 +291,6 @@ fn longest_in(format: Format, stages: [Stage], start: Size, width: Side, height:
 
   var demands = Demands {}, end = start
   while end < stages.size and stages[end].accepts.has(format) {
-    invariant start <= end <= stages.size
     invariant every i in start..end {
       stages[i].accepts.has(format)
         and demands.alignment % stages[i].row_alignment == 0

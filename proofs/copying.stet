@@ -108,8 +108,6 @@ proof fn rows_make_a_copy(source: Picture, target: [u8], layout: Layout) {
       }
     }
   } by {
-    cases component
-    is_in_its_row(target, layout, component, x, y)
     prove source.fills_row(
       row_of(layout, target, component, y),
       layout.format,

@@ -104,7 +104,6 @@ proof fn needs_no_gap(demands: Demands, layout: Layout) {
   claim not demands.needs_a_gap(layout.format, layout.height)
 
   if demands.gapless_padding is some(rows) and layout.planes.size > 1 {
-    padding_fits(layout, layout.height + rows, layout.height + demands.padding)
     room_fits(layout, layout.height + rows, 0)
 
     // The second plane's border has to fit too, if there's a third.
