@@ -1,7 +1,7 @@
 # Notes
 
 ## Open questions
-- **Does a reported padding row need a whole stride?** It's taken to, since a device may write all of one (rule 9), and the owner has only said that a picture's row needn't. So a report is refused if its last padding row is cut short by the next plane or the buffer's end, as when the picture starts part of the way along the driver's rows. The same report is taken without its padded height.
+- **May Plan have a new field?** Programs that give no arriving format should compile unchanged, and every call does. But `loses_color()` needs a plan to remember that format, so a pattern that takes a Plan apart with no `..` also has to list `arriving`. A private field would break it too.
 
 ## Rules that must always hold
 1. Every stage gets a layout that meets all of its demands: arrangement, row alignment, borders, largest stride, one stride, fixed stride, height multiple, plane alignment and no gaps.
@@ -17,16 +17,18 @@
 11. A layout made from a report has every sample just where the report puts it. It has exactly the reported offsets, strides and size, and no border.
 12. A report may hold any whole numbers. One that the package can't take is refused, with a reason that a program can tell from the others.
 13. A plan keeps as much of the color detail that arrives, or that its first stage is given, as any plan with as few copies can. What a plan keeps is the detail of its coarsest stretch.
+14. Color is never worth an extra copy.
+15. A plan that's told no arriving format is the one that its first stage's favorite calls for, unless another keeps more color.
 
 ## Other rules
 - Among plans with the fewest copies, one is chosen that keeps the color detail of the first stage's favorite format, or of the arriving format if that has more, or as much of it as any can. After that each stretch is as long as possible, in the format that its first stage lists first. If that gives the first stretch more detail still, it stays as it is, and the rest keep that detail in the same way.
-- Color detail is never worth an extra copy.
 - Memory never outweighs a copy. Stages share a buffer whenever some layout meets all of their demands, even if its stride is wider than any of them needs alone. Only a largest or a fixed stride limits the buffer.
 - Of the layouts that a stretch could share, it gets the one with the least strides, and then the least offsets.
 - Any two formats are one copy apart. That includes I420 and YV12, and a change of color resolution, which may lose color detail.
 - Planes lie in the format's order. In a plan's layouts the last row of each, padding or not, has a whole stride. In a crop or a reported layout, the picture's last row needn't.
 - A device touches only the bytes of a picture's row and its borders, and not the rest of that row's stride, in a crop or anywhere else. So `can_use` doesn't ask for room after the picture's last row.
 - A reported padded height is from the picture's height to 65,536 more, and gives each plane the padding rows that it would have at that height. Without one a plane has none, whatever gap follows it.
+- A reported padding row needs a whole stride. So a report is refused if its last padding row is cut short by the next plane or the buffer's end, as when the picture starts part of the way along the driver's rows.
 - A reported plane has to end before the next one starts, so two planes whose rows lie side by side are refused, though they share no byte.
 - A reported stride has to hold a row, even in a plane that has only one.
 - Alignment counts from the buffer's start. A stretch's `buffer_alignment` is the least common multiple of its stages' row and plane alignments, so it can be larger than any stride.
@@ -38,6 +40,7 @@
 - With no gaps, bottom borders and other stages' padding rows have to fit before the next plane. The last plane has no next one, so its bottom border may go past its padding rows.
 - The last color sample of an odd side belongs to one pixel, so a crop may end there.
 - A copy to fewer color samples takes their mean, with a half rounded up. A copy to more repeats them.
-- A packed row of odd width has one spare Y, which a copy or `fill_borders` sets to the last pixel's.
+- A packed row of odd width has one spare Y, which a copy or `fill_borders` sets to the last pixel's. That holds in a reported layout too, even if the driver has another pixel there.
+- A plan may allow a crop that none of its stages can use as it is.
 - If several stages can't take the picture, the first is named.
 - A pipeline with no stages has no stretches and no copies, and allows any crop that has pixels and is inside the picture.

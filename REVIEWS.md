@@ -57,3 +57,6 @@ None of these is a wrong answer or a panic, but each could hurt a user. The six 
 10. **Should the package offer an aligned buffer?** For a 1080p NV12 stage with a row alignment of 256, all three buffers that `new_buffer()` gave my C host were 16 bytes past a multiple of 256, so no row's address was aligned. README.md says to use another allocator.
 11. **Should a plan lose color that it could keep with no more copies?** Three stages accept `[:nv12, :yuyv]`, `[:yuyv]` and `[:nv12, :nv16]`. The camera is given YUYV, and the one copy goes to NV12 and halves the color, though NV16 would keep it. The rule looks at the camera's favorite, and not at the format that it's given. With its two formats swapped, the copy goes to NV16.
 12. **Should a report of odd width protect the pixel beside it?** Report the left three pixels of a YUYV row of four, whose bytes are 1 to 8, with offset 0, stride 8 and size 8. `fill_borders` changes the fourth pixel's Y from 7 to 5, though the layout has no border. README.md calls that byte spare.
+
+## The owner's answers
+None of the twelve questions above is open. Items 2, 7 and 11 were changed, README.md warns of 1 and 8, and the rest stay as built.
