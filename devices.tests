@@ -167,6 +167,12 @@ test "with no gaps, a plane is aligned by widening the stride" {
   expect Plan([Stage { ..gapless, fixed_stride: 1920 }, paged], 1920, 1080).copies() == 1
 }
 
+test "with no gaps and an odd height, the stride has to be a multiple of the plane alignment" {
+  layout = shared([gapless, paged], 1366, 767)
+  expect strides(layout) == [4096, 4096] and offsets(layout) == [0, 3_141_632]
+  expect layout.size == 4_714_496
+}
+
 test "with no gaps, the last of three planes is aligned too" {
   layout = shared([Stage { ..gapless, accepts: [:i420], plane_alignment: 64 }], 16, 6)
   expect strides(layout) == [128, 64, 64] and offsets(layout) == [0, 768, 960]

@@ -71,6 +71,27 @@ test "a copy into a reported frame writes only its picture, and there's no borde
   expect buffer == expected
 }
 
+test "a YV12 report has V before U, and a copy leaves the end of a longer buffer alone" {
+  layout = Layout.from_report(Report {
+    format: :yv12,
+    width: 4,
+    height: 2,
+    planes: planes([(0, 4), (8, 2), (10, 2)]),
+    size: 12,
+  })
+
+  var target = List.filled(14, u8(255))
+  repack(List.filled_by(12, i => u8(i + 1)), layout, edit target, Layout.tight(:nv12, 4, 2))
+  expect target == [1, 2, 3, 4, 5, 6, 7, 8, 11, 9, 12, 10, 255, 255]
+}
+
+test "filling sets the spare Y of a reported row, though there's no border" {
+  report = Report { format: :uyvy, width: 3, height: 1, planes: planes([(0, 8)]), size: 8 }
+  var buffer: List<u8> = [1, 2, 3, 4, 5, 6, 7, 8]
+  fill_borders(edit buffer, Layout.from_report(report))
+  expect buffer == [1, 2, 3, 4, 5, 6, 7, 6]
+}
+
 test "a reported layout can be offered to a stage, and cropped" {
   layout = Layout.from_report(captured)
   stage = Stage { name: "effects", accepts: [:yuyv], row_alignment: 64 }

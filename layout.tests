@@ -56,6 +56,15 @@ test "a crop describes part of the same buffer" {
   expect crop.size == layout.size and crop.border == Border {}
 }
 
+test "a crop of a crop counts from that crop's corner, and has to stay inside it" {
+  whole = Layout.tight(:nv12, 16, 8)
+  outer = whole.crop(Rect { x: 4, y: 2, width: 8, height: 4 })
+  inner = outer.crop(Rect { x: 2, y: 2, width: 4, height: 2 })
+  expect places(inner) == [(70, 16), (166, 16)]
+  expect inner == whole.crop(Rect { x: 6, y: 4, width: 4, height: 2 })
+  expect outer.crop(Rect { x: 6, y: 0, width: 4, height: 2 }) fails :outside_picture
+}
+
 fn crop_problem(format: Format, x: Int, y: Int, width: Int, height: Int) -> CropError? {
   _ = Layout.tight(format, 7, 5).crop(Rect { x, y, width, height }) catch e { return e }
   none

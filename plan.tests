@@ -161,6 +161,16 @@ test "the first stage needn't accept the format that frames arrive in" {
   expect plan.copies() == 1 and not plan.loses_color()
 }
 
+test "each stretch gets the first of its formats that has the color that arrives" {
+  stages = [taking([:nv12, :nv16, :nv24]), taking([:i420, :i444, :i422])]
+  plan = Plan(stages, 640, 480, arriving: :uyvy)
+  expect outline(plan) == [(0, 1, :nv16), (1, 2, :i444)] and sizes(plan) == [614_400, 921_600]
+  expect plan.copies() == 1 and not plan.loses_color() and plan.arriving == :uyvy
+
+  untold = Plan(stages, 640, 480)
+  expect outline(untold) == [(0, 1, :nv12), (1, 2, :i420)] and sizes(untold) == [460_800, 460_800]
+}
+
 test "a pipeline with no stages loses none of the color that arrives" {
   plan = Plan([], 64, 64, arriving: each(Format.all))
   expect plan.copies() == 0 and not plan.loses_color()
@@ -170,6 +180,17 @@ test "a crop for the whole pipeline has to suit every stretch" {
   plan = Plan([taking([:yuyv]), taking([:nv12]), taking([:i444])], 64, 64)
   expect plan.check_crop(Rect { x: 2, y: 2, width: 8, height: 8 }) succeeds
   expect plan.check_crop(Rect { x: 2, y: 1, width: 8, height: 8 }) fails :splits_color
+}
+
+test "a plan may allow a crop that none of its stages can use" {
+  framed = Stage { ..taking([:nv12]), border: Border.all(16) }
+  aligned = Stage { ..taking([:nv12]), row_alignment: 256 }
+  plan = Plan([framed, aligned], 1920, 1080)
+  rect = Rect { x: 320, y: 180, width: 1280, height: 720 }
+  expect plan.copies() == 0
+  expect plan.check_crop(rect) succeeds
+  crop = plan.layout_for(0).crop(rect)
+  expect not framed.can_use(crop) and not aligned.can_use(crop)
 }
 
 test "a pipeline with no stages still refuses a crop that's empty or outside the picture" {
