@@ -33,7 +33,7 @@ test "the last pixel of an odd row keeps its own color" {
 
 test "a picture comes back exactly from any format with as much color detail" {
   (first, second) = (each(Format.all), each(Format.all))
-  if not second.sampling.is_at_least(first.sampling) { return }
+  if not second.sampling.has_detail(first.sampling) { return }
   for (width, height) in [(1, 1), (6, 4), (67, 3)] {
     original = repacked(noise(3 * width * height, 1), :i444, first, width, height)
     there = repacked(original, first, second, width, height)

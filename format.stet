@@ -13,22 +13,25 @@ pub type RowBytes = Int where 0 <= it <= 4 * max_pixels
 // How many pixels share a color sample, in one direction.
 pub type Sharing = Int where 1 <= it <= 2
 
-// The cases go from the least color detail to the most.
+// A format's color detail, which is how few pixels share a color sample. The cases go from the
+// least detail to the most.
 pub table Sampling | across: Sharing | down: Sharing {
   yuv420           | 2               | 2
   yuv422           | 2               | 1
   yuv444           | 1               | 1
 }
 
-internal fn Sampling.is_at_least(self, other: Sampling) -> Bool {
-  claim result == keeps_color(other, self)
+// Whether it has at least this much color detail.
+internal fn Sampling.has_detail(self, detail: Sampling) -> Bool {
+  claim result == has_detail(self, detail)
 
-  Int(self) >= Int(other)
+  Int(self) >= Int(detail)
 }
 
-// Pixels that had color samples of their own before a copy still do after it.
-pub spec fn keeps_color(before: Sampling, after: Sampling) -> Bool {
-  after.across <= before.across and after.down <= before.down
+// What the claims mean by that: in neither direction do more pixels share a color sample. It
+// mustn't rely on the order of the cases, as the method does.
+pub spec fn has_detail(sampling: Sampling, detail: Sampling) -> Bool {
+  sampling.across <= detail.across and sampling.down <= detail.down
 }
 
 // planar has a plane each for Y, U and V. semi_planar has one for Y, and one in which U and V take

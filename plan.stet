@@ -3,7 +3,7 @@
 // Stages that can share a buffer still can when some of them leave. So nothing is lost by making
 // each stretch as long as possible, and one pass from the first stage finds the fewest.
 
-import ./format { Format, Sampling, keeps_color }
+import ./format { Format, Sampling, has_detail }
 import ./layout { BufferAlignment, CropError, Layout, Rect, Side, allows_crop, has_whole_strides }
 import ./stage { Demands, Stage, is_no_wider, meets, satisfies }
 
@@ -66,28 +66,28 @@ pub fn Plan.new(stages: [Stage], width: Side, height: Side, arriving: Format? = 
   // No way that needs as few keeps more of the color detail that the pipeline starts with.
   claim every rival: List<Layout>, detail: Sampling {
     if succeeds
-        and starts_with(detail, arriving, stages, result.stretches)
+        and is_wanted(detail, arriving, stages, result.stretches)
         and suits(rival, stages, width, height)
         and changes(rival, rival.size) <= result.copies()
-        and all_keep(rival, detail) {
-      every stretch in result.stretches { has_detail(stretch.layout.format, detail) }
+        and layouts_have_detail(rival, detail) {
+      every stretch in result.stretches { has_detail(stretch.layout.format.sampling, detail) }
     }
   }
 
   // It's refused only if there's no way at all.
   claim if fails Unusable(stage) { is_at_fault(stage, stages, width, height) }
 
-  // This goes from less detail to more, since keeping some can give the first stage a format that
-  // has more still. The first stretch stays as it is whenever it has the detail already.
   var stretches = divide(stages, width, height)
-  for detail in [Sampling.yuv422, :yuv444] {
-    arrives = arriving is some(format) and format.sampling.is_at_least(detail)
-    if not (arrives or favors(stages, detail) or keeps(stretches.first_items(1), detail)) { break }
-    if keeps(stretches, detail) { continue }
 
-    finer = divide_keeping(detail, stages, width, height) else break
-    if finer.size > stretches.size { break }
-    stretches = finer
+  // Detail that's wanted and missing is added if that costs no copy. This goes from less to more,
+  // since adding some can give the first stage a format that has more still. A first stretch that
+  // has the detail already comes out the same.
+  for detail in [Sampling.yuv422, :yuv444] {
+    if wants_detail(detail, arriving, stages, stretches)
+        and not stretches.all(stretch => stretch.layout.format.sampling.has_detail(detail)) {
+      // If this much can't be had, nor can more.
+      stretches = divide_with_detail(stages, width, height, detail, stretches.size) else break
+    }
   }
 
   Plan { width, height, stage_count: stages.size, stretches, arriving }
@@ -111,27 +111,22 @@ pub fn Plan.copies(self) -> Size {
 pub fn Plan.loses_color(self) -> Bool {
   spec loses_on_arrival = @arriving is some(format)
     and @stretches.first() is some(first)
-    and not keeps_color(format.sampling, first.layout.format.sampling)
+    and not has_detail(first.layout.format.sampling, format.sampling)
   claim result
     == (loses_on_arrival or any i in 1..@stretches.size {
-      not keeps_color(
-        @stretches[i - 1].layout.format.sampling,
-        @stretches[i].layout.format.sampling,
-      )
+      not has_detail(@stretches[i].layout.format.sampling, @stretches[i - 1].layout.format.sampling)
     })
 
   // No stage gets less color than arrived without its saying so.
   claim if not result and @arriving is some(format) {
-    every stretch in @stretches { has_detail(stretch.layout.format, format.sampling) }
+    every stretch in @stretches { has_detail(stretch.layout.format.sampling, format.sampling) }
   }
 
-  if @arriving is some(format) and not keeps(@stretches.first_items(1), format.sampling) {
-    return true
-  }
-
-  for i in 1..@stretches.size {
-    before = @stretches[i - 1].layout.format.sampling
-    if not @stretches[i].layout.format.sampling.is_at_least(before) { return true }
+  var previous = @arriving
+  for stretch in @stretches {
+    format = stretch.layout.format
+    if previous is some(source) and not format.sampling.has_detail(source.sampling) { return true }
+    previous = format
   }
 
   false
@@ -159,38 +154,57 @@ pub fn Plan.check_crop(self, rect: Rect) fails CropError {
   for stretch in @stretches { stretch.layout.check_crop(rect) }
 }
 
-// Whether the first stage's favorite format has at least this much color detail.
-fn favors(stages: [Stage], detail: Sampling) -> Bool {
-  first = stages.first() else return false
-  first.accepts.first() is some(format) and format.sampling.is_at_least(detail)
+// Whether frames arrive with this much color detail, or the first stage favors it or is given it.
+fn wants_detail(
+  detail: Sampling,
+  arriving: Format?,
+  stages: [Stage],
+  stretches: [Stretch],
+) -> Bool {
+  claim result == is_wanted(detail, arriving, stages, stretches)
+
+  favorite = stages.first()?.accepts.first()
+  given = stretches.first()?.layout.format
+  [arriving, favorite, given].any(
+    source => source is some(format) and format.sampling.has_detail(detail)
+  )
 }
 
-// Whether every stretch has at least this much color detail.
-fn keeps(stretches: [Stretch], detail: Sampling) -> Bool {
-  stretches.all(stretch => stretch.layout.format.sampling.is_at_least(detail))
-}
-
-// Like `divide`, in formats with at least this much color detail. Returns none if some stage can't
-// keep that much.
-fn divide_keeping(detail: Sampling, stages: [Stage], width: Side, height: Side) -> List<Stretch>? {
+// Like `divide`, in formats that have this much color detail. Returns none if that would take more
+// than `max_stretches`, or if some stage can use no such format.
+fn divide_with_detail(
+  stages: [Stage],
+  width: Side,
+  height: Side,
+  detail: Sampling,
+  max_stretches: Size,
+) -> List<Stretch>? {
   claim if result is some(stretches) {
-    cover(stretches, stages.size)
+    stretches.size <= max_stretches
+      and cover(stretches, stages.size)
       and every stretch in stretches { serves(stretch, stages, width, height) }
   }
 
   claim if result is some(stretches) {
-    every stretch in stretches { has_detail(stretch.layout.format, detail) }
+    every stretch in stretches { has_detail(stretch.layout.format.sampling, detail) }
   } by {
-    prove meets(stretch.layout, stages[stretch.start].keeping(detail))
+    prove meets(stretch.layout, stages[stretch.start].with_detail(detail))
   }
 
   claim every rival: List<Layout> {
-    if suits(rival, stages, width, height) and all_keep(rival, detail) {
-      result is some(stretches) and stretches.size - 1 <= changes(rival, rival.size)
+    if suits(rival, stages, width, height) and layouts_have_detail(rival, detail) {
+      if result is some(stretches) {
+        stretches.size - 1 <= changes(rival, rival.size)
+      } else {
+        max_stretches <= changes(rival, rival.size)
+      }
     }
   }
 
-  divide(stages.map(stage => stage.keeping(detail)), width, height) catch _ { none }
+  narrowed = stages.map(stage => stage.with_detail(detail))
+  stretches = divide(narrowed, width, height) catch _ { return none }
+  if stretches.size > max_stretches { return none }
+  stretches
 }
 
 fn divide(stages: [Stage], width: Side, height: Side) -> List<Stretch> fails Unusable {
@@ -390,24 +404,20 @@ spec fn suits(layouts: [Layout], stages: [Stage], width: Side, height: Side) -> 
   }
 }
 
-// Frames arrive with at least this much color detail, or the first stage favors it or is given it.
-spec fn starts_with(
+// Frames arrive with this much color detail, or the first stage favors it or is given it.
+spec fn is_wanted(
   detail: Sampling,
   arriving: Format?,
   stages: [Stage],
   stretches: [Stretch],
 ) -> Bool {
-  has_detail(arriving, detail)
-    or (stages.first() is some(stage) and has_detail(stage.accepts.first(), detail))
-    or has_detail(stretches.first()?.layout.format, detail)
+  (arriving is some(format) and has_detail(format.sampling, detail))
+    or (stages.first()?.accepts.first() is some(favorite) and has_detail(favorite.sampling, detail))
+    or (stretches.first() is some(first) and has_detail(first.layout.format.sampling, detail))
 }
 
-spec fn all_keep(layouts: [Layout], detail: Sampling) -> Bool {
-  every layout in layouts { has_detail(layout.format, detail) }
-}
-
-spec fn has_detail(format: Format?, detail: Sampling) -> Bool {
-  format is some(known) and keeps_color(detail, known.sampling)
+spec fn layouts_have_detail(layouts: [Layout], detail: Sampling) -> Bool {
+  every layout in layouts { has_detail(layout.format.sampling, detail) }
 }
 
 // These are the layouts that the stretches give to their stages.

@@ -4,7 +4,7 @@
 
 import ./borders { is_filled }
 import ./copying { merged }
-import ./format { Sampling, bytes_in_row, keeps_color, rows_in_plane }
+import ./format { Sampling, bytes_in_row, has_detail, rows_in_plane }
 import ./framebuf {
   Component, Layout, Plan, Plane, Rect, Report, Side, Stage, bordered_row, fill_borders, repack,
   row,
@@ -209,13 +209,13 @@ pub fn copy_keeps_the_picture(source: [u8], from: Layout, edit target: [u8], to:
   claim every component: Component {
     every x in 0..to.width {
       every y in 0..to.height {
-        if succeeds and (component is :y or keeps_color(from.format.sampling, to.format.sampling)) {
+        if succeeds and (component is :y or has_detail(to.format.sampling, from.format.sampling)) {
           target[to.sample_offset(component, x, y)] == source[from.sample_offset(component, x, y)]
         }
       }
     }
   } by {
-    if succeeds and (component is :y or keeps_color(from.format.sampling, to.format.sampling)) {
+    if succeeds and (component is :y or has_detail(to.format.sampling, from.format.sampling)) {
       merges_nothing(source, from, component, to.format.sampling_of(component), x, y)
     }
   }
@@ -233,7 +233,7 @@ proof fn merges_nothing(
   y: Int,
 ) {
   require 0 <= x < from.width, 0 <= y < from.height
-  require keeps_color(from.format.sampling_of(component), to)
+  require has_detail(to, from.format.sampling_of(component))
 
   claim merged(source, from, component, to, x, y) == from.sample(source, component, x, y)
 }

@@ -2,7 +2,7 @@
 
 part proofs/stage
 
-import ./format { Format, Pixels, Sampling, is_color_stride, keeps_color, rows_in_plane }
+import ./format { Format, Pixels, Sampling, has_detail, is_color_stride, rows_in_plane }
 import ./layout {
   Border, BufferAlignment, Layout, PlaneAlignment, Side, Stride, Strides, bordered_row_size,
   end_of_planes, has_whole_strides, stride_limit,
@@ -83,14 +83,14 @@ fn follows_first_offset(layout: Layout, padding: Pixels) -> Bool {
   true
 }
 
-// Returns the stage without its formats that have less color detail than this.
-internal fn Stage.keeping(self, detail: Sampling) -> Stage {
+// Returns the stage with only those of its formats that have this much color detail.
+internal fn Stage.with_detail(self, detail: Sampling) -> Stage {
   claim result.row_alignment == @row_alignment and result.plane_alignment == @plane_alignment
   claim every layout: Layout {
-    meets(layout, result) == (meets(layout, self) and keeps_color(detail, layout.format.sampling))
+    meets(layout, result) == (meets(layout, self) and has_detail(layout.format.sampling, detail))
   }
 
-  Stage { ..self, accepts: @accepts.filter(format => format.sampling.is_at_least(detail)) }
+  Stage { ..self, accepts: @accepts.filter(format => format.sampling.has_detail(detail)) }
 }
 
 // What the claims mean by meeting a stage's demands.
