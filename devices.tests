@@ -3,12 +3,7 @@
 import ./framebuf {
   Border, Format, Layout, Plan, PlaneAlignment, Rect, Stage, Unusable, fill_borders, repack,
 }
-
-fn taking(accepts: [Format]) -> Stage { Stage { name: "stage", accepts } }
-
-fn strides(layout: Layout) -> List<Int> { layout.planes.map(plane => Int(plane.stride)) }
-
-fn offsets(layout: Layout) -> List<Int> { layout.planes.map(plane => Int(plane.offset)) }
+import ./helpers { offsets, strides, taking }
 
 // Returns the layout of a pipeline that has to need no copy.
 fn shared(stages: [Stage], width: Int, height: Int) -> Layout {

@@ -1,18 +1,11 @@
 import sim
 import ./borders
 import ./copying
+import ./helpers { Outline, offsets, outline, strides, taking }
 import ./layout { Border, stride_limit }
 import ./view
 
-fn outline(plan: Plan) -> List<(Int, Int, Format)> {
-  plan.stretches.map(stretch => (Int(stretch.start), Int(stretch.end), stretch.layout.format))
-}
-
-fn strides(plan: Plan) -> List<Int> { plan.layout_for(0).planes.map(plane => Int(plane.stride)) }
-
 fn sizes(plan: Plan) -> List<Int> { plan.stretches.map(stretch => Int(stretch.layout.size)) }
-
-fn taking(accepts: [Format]) -> Stage { Stage { name: "stage", accepts } }
 
 const camera = Stage { name: "camera", accepts: [:yuyv, :nv12], row_alignment: 4 }
 
@@ -137,14 +130,14 @@ test "the color that frames arrive with is kept, or as much of it as can be" {
   arriving = each(Format.yuyv, :i444)
   plan = Plan([screen], 640, 480, arriving)
   expect outline(plan) == [(0, 1, :yuyv)]
-  expect strides(plan) == [1280] and plan.layout_for(0).size == 614_400
+  expect strides(plan.layout_for(0)) == [1280] and plan.layout_for(0).size == 614_400
   expect plan.copies() == 0 and plan.loses_color() == (arriving == :i444)
 }
 
 test "frames that arrive with no more color than the favorite has change nothing" {
   plan = each(Plan([screen], 640, 480), Plan([screen], 640, 480, arriving: :i420))
   expect outline(plan) == [(0, 1, :nv12)]
-  expect strides(plan) == [768, 768] and plan.layout_for(0).size == 552_960
+  expect strides(plan.layout_for(0)) == [768, 768] and plan.layout_for(0).size == 552_960
   expect not plan.loses_color()
 }
 
@@ -215,11 +208,11 @@ test "one stage's left border and another's right border don't share bytes" {
 test "a border after an odd width has color samples of its own" {
   stage = Stage { ..taking([:nv12]), border: Border { right: 1 } }
   expect Plan([Stage { ..stage, max_stride: 1920 }], 1919, 1080) fails Unusable { .. }
-  expect strides(Plan([stage], 1919, 1080)) == [1920, 1922]
+  expect strides(Plan([stage], 1919, 1080).layout_for(0)) == [1920, 1922]
 }
 
 test "a color plane's stride needn't follow from the brightness plane's" {
-  expect strides(Plan([Stage { ..taking([:i420]), row_alignment: 64 }], 800, 600))
+  expect strides(Plan([Stage { ..taking([:i420]), row_alignment: 64 }], 800, 600).layout_for(0))
     == [832, 448, 448]
 }
 
@@ -462,14 +455,10 @@ test "it needs as few copies as a search of every division" (seed: u16) {
 }
 
 // Makes each stretch as long as it can be, in the first of its first stage's formats that will do.
-fn model_outline(
-  stages: [Stage],
-  formats: [Format],
-  picture: Picture,
-) -> List<(Int, Int, Format)>? {
-  var found = List<(Int, Int, Format)>(), start = 0
+fn model_outline(stages: [Stage], formats: [Format], picture: Picture) -> Outline? {
+  var found: Outline = [], start = 0
   while start < stages.size {
-    var choices = List<(Int, Int, Format)>()
+    var choices: Outline = []
     for end in reverse start + 1..=stages.size {
       for format in stages[start].accepts {
         if formats.has(format) and model_can_share(stages[start..end], format, picture) {
@@ -534,11 +523,8 @@ fn expect_no_waste(stretch: Stretch, stages: [Stage]) {
   }
 
   picture = Picture { width: layout.width, height: layout.height }
-  expect model_layout(stages, layout.format, picture) == ModelLayout {
-    strides: layout.planes.map(plane => Int(plane.stride)),
-    offsets: layout.planes.map(plane => Int(plane.offset)),
-    size: layout.size,
-  }
+  expect model_layout(stages, layout.format, picture)
+    == ModelLayout { strides: strides(layout), offsets: offsets(layout), size: layout.size }
 }
 
 test "of two levels of color detail that cost no copy, it keeps the higher" {
