@@ -1,9 +1,13 @@
-// Plans for devices that find the planes themselves, worked by hand.
+// Plans for devices that find the planes themselves. The cases that were worked by hand come first,
+// and then a simulated device.
 
+import sim
 import ./framebuf {
-  Border, Format, Layout, Plan, PlaneAlignment, Rect, Stage, Unusable, fill_borders, repack,
+  Border, Format, Layout, Plan, PlaneAlignment, Rect, Stage, Unusable, fill_borders, repack, row,
 }
+import ./generators { any_picture, any_stages }
 import ./helpers { offsets, strides, taking }
+import ./plan_model { model_color_stride, model_padded_rows }
 
 // Returns the layout of a pipeline that has to need no copy.
 fn shared(stages: [Stage], width: Int, height: Int) -> Layout {
@@ -247,4 +251,79 @@ test "the largest of every demand doesn't overflow" {
   // Only a stride of twice the largest would have its rows and its planes aligned.
   unaligned = Stage { ..gapless, row_alignment: 0x7fff_ffff, plane_alignment: 2 }
   expect Plan([unaligned], 1, 1) fails Unusable { .. }
+}
+
+// The simulated device goes by its own demands, and not by where the layout says the planes are.
+
+// A device is told one offset and one stride. It's given here the ones that it doesn't work out.
+fn device_places(stage: Stage, layout: Layout) -> List<(Int, Int)> {
+  var places = layout.planes.map(plane => (Int(plane.offset), Int(plane.stride)))
+  places[0].1 = stage.fixed_stride else places[0].1
+  rows = model_padded_rows(stage, layout.format, layout.height)
+  for i in 1..places.size {
+    if stage.no_gaps {
+      places[i].0 = places[i - 1].0 + rows[i - 1] * places[i - 1].1
+    }
+
+    if stage.no_gaps or stage.one_stride {
+      places[i].1 = model_color_stride(layout.format, places[0].1) else panic("an odd stride")
+    }
+  }
+
+  places
+}
+
+// The device writes a picture, and then scribbles on the whole of each of its padding rows.
+fn expect_device_works(stage: Stage, layout: Layout) {
+  tight = Layout.tight(layout.format, layout.width, layout.height)
+  picture = List.filled_by(tight.size, i => u8(i % 251))
+  var buffer = layout.new_buffer()
+  places = device_places(stage, layout)
+  for i, plane in tight.planes {
+    for y in 0..plane.rows {
+      start = places[i].0 + y * places[i].1
+      buffer[start..start + plane.row_size].copy_from(row(picture, plane, y))
+    }
+  }
+
+  for i, padded in model_padded_rows(stage, layout.format, layout.height) {
+    for y in tight.planes[i].rows..padded {
+      start = places[i].0 + y * places[i].1
+      buffer[start..start + places[i].1].fill(255)
+    }
+  }
+
+  fill_borders(edit buffer, layout)
+  var seen = tight.new_buffer()
+  repack(buffer, layout, edit seen, tight)
+
+  // Filling sets the spare Y of an odd packed row, so the picture goes through a copy too.
+  var expected = tight.new_buffer()
+  repack(picture, tight, edit expected, tight)
+  expect seen == expected
+}
+
+test "a device finds the picture in any layout or crop that it can use" (seed: u16) {
+  (picture, stages) = (any_picture(seed), any_stages(true))
+  plan = Plan(stages, picture.width, picture.height) catch _ { return }
+  for stretch in plan.stretches {
+    var layouts: List<Layout> = [stretch.layout]
+    for height in 1..=picture.height {
+      x = sim.one_of([0, 0, 2])
+      rect = Rect {
+        x,
+        y: sim.one_of([0, picture.height - height]),
+        width: picture.width - x,
+        height,
+      }
+
+      layouts.push(stretch.layout.crop(rect) catch _ { continue })
+    }
+
+    for stage in stages {
+      for layout in layouts {
+        if stage.can_use(layout) { expect_device_works(stage, layout) }
+      }
+    }
+  }
 }
