@@ -197,10 +197,46 @@ fn model_outline(stages: [Stage], formats: [Format], picture: Picture) -> Outlin
   found
 }
 
+// The model of the color rule in NOTES.md. Returns none if some stage can't take the picture.
+fn model_plan(stages: [Stage], arriving: Format?, picture: Picture) -> Outline? {
+  wanted = try model_keeping_wanted_color(stages, arriving, picture)
+  model_keeping_given_color(wanted, stages, picture)
+}
+
+// Keeps as much of the color that arrives, or that the first stage favors, as costs no copy.
+fn model_keeping_wanted_color(stages: [Stage], arriving: Format?, picture: Picture) -> Outline? {
+  var best = try model_outline(stages, Format.all, picture)
+  for pixels in [2, 1] {
+    formats = formats_within(pixels)
+    finer = model_outline(stages, formats, picture) else continue
+    is_wanted =
+      formats.has(stages[0].accepts[0]) or (arriving is some(format) and formats.has(format))
+    if is_wanted and finer.size == best.size { best = finer }
+  }
+
+  best
+}
+
+// The first stretch stays, and the rest changes only if it then keeps more of that one's color.
+fn model_keeping_given_color(take best: Outline, stages: [Stage], picture: Picture) -> Outline {
+  first = best[0]
+  (_, cut, given) = first
+  for pixels in [2, 1] {
+    formats = formats_within(pixels)
+    if not formats.has(given) or best.all(((_, _, format)) => formats.has(format)) { continue }
+    rest = model_outline(stages[cut..], formats, picture) else continue
+    if 1 + rest.size == best.size {
+      best = [first] + rest.map(((start, end, format)) => { (cut + start, cut + end, format) })
+    }
+  }
+
+  best
+}
+
 test "it chooses the plan that NOTES.md describes, or names the first stage at fault" (seed: u16) {
   (picture, stages) = (any_picture(seed), any_stages(each(false, true)))
   arriving = any_arrival()
-  var expected = model_outline(stages, Format.all, picture) else {
+  expected = model_plan(stages, arriving, picture) else {
     index = stages.find_where(stage => model_outline([stage], Format.all, picture) is none)
       else panic("stages that each work alone can be planned")
     expect Plan(stages, picture.width, picture.height, arriving) fails Unusable {
@@ -209,26 +245,6 @@ test "it chooses the plan that NOTES.md describes, or names the first stage at f
     }
 
     return
-  }
-
-  for pixels in [2, 1] {
-    formats = formats_within(pixels)
-    finer = model_outline(stages, formats, picture) else continue
-    is_wanted =
-      formats.has(stages[0].accepts[0]) or (arriving is some(format) and formats.has(format))
-    if is_wanted and finer.size == expected.size { expected = finer }
-  }
-
-  // The first stretch stays, and the rest changes only if it then keeps more of that one's color.
-  first = expected[0]
-  for pixels in [2, 1] {
-    formats = formats_within(pixels)
-    if not formats.has(first.2) or expected.all(stretch => formats.has(stretch.2)) { continue }
-    rest = model_outline(stages[first.1..], formats, picture) else continue
-    if 1 + rest.size == expected.size {
-      expected =
-        [first] + rest.map(((start, end, format)) => { (first.1 + start, first.1 + end, format) })
-    }
   }
 
   plan = Plan(stages, picture.width, picture.height, arriving)
