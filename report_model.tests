@@ -1,7 +1,7 @@
 // Generated reports, against a model that lists their bytes one at a time.
 
 import sim
-import ./copying
+import ./framebuf { Format, Layout, Report, ReportError, ReportedPlane, Side, repack }
 
 // The bytes that a report gives to one plane, in the order of its rows.
 data ModelPlane { picture: List<Int>, padding: List<Int> }
@@ -82,15 +82,15 @@ test "a report is taken just when the model takes it, and copies use just its by
   // A packed row of odd width has a spare Y, which a copy sets, so the picture goes through one.
   (layout, tight) = (Layout.from_report(report), Layout.tight(report.format, width, height))
   var picture = tight.new_buffer()
-  copying.repack(List.filled_by(tight.size, i => u8(i)), tight, edit picture, tight)
+  repack(List.filled_by(tight.size, i => u8(i)), tight, edit picture, tight)
 
   var buffer = List.filled(report.size, u8(255)), expected = copy buffer
   for i, at in model_planes(report).flat_map(plane => plane.picture) { expected[at] = picture[i] }
-  copying.repack(picture, tight, edit buffer, layout)
+  repack(picture, tight, edit buffer, layout)
   expect buffer == expected
 
   var seen = tight.new_buffer()
-  copying.repack(buffer, layout, edit seen, tight)
+  repack(buffer, layout, edit seen, tight)
   expect seen == picture
   expect layout.planes.map(plane => plane.padding_rows * plane.stride)
     == model_planes(report).map(plane => Int(plane.padding.size))
