@@ -1,9 +1,6 @@
-// Layouts that drivers report, worked by hand.
+// Layouts that drivers report, worked by hand. report_model.tests has the slow model.
 
-import ./framebuf {
-  Border, Format, Layout, PlaneView, Rect, Report, ReportError, ReportedPlane, ShortBuffer, Stage,
-  fill_borders, repack,
-}
+import ./framebuf { PlaneView, ShortBuffer, Stage, fill_borders, repack }
 
 // Takes each plane's offset and stride.
 fn planes(places: [(Int, Int)]) -> List<ReportedPlane> {
