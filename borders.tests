@@ -10,11 +10,19 @@ test "a packed row repeats its edge pixel, and not its edge pair" {
 }
 
 type Small = Int where 1 <= it <= 7
+type SmallBorder = Int where 0 <= it <= 6
 
-test "each sample in a border becomes the nearest one in the picture" (n: [Small; 7]) {
+test "each sample in a border becomes the nearest one in the picture" (
+  width: Small,
+  height: Small,
+  left: SmallBorder,
+  top: SmallBorder,
+  right: SmallBorder,
+  bottom: SmallBorder,
+  row_alignment: Small,
+) {
   format = each(Format.all)
-  border = Border { left: n[2] - 1, top: n[3] - 1, right: n[4] - 1, bottom: n[5] - 1 }
-  layout = Layout.padded(format, n[0], n[1], border, n[6])
+  layout = Layout.padded(format, width, height, Border { left, top, right, bottom }, row_alignment)
   var buffer = List.filled_by(layout.size, i => u8(i % 251)), expected = copy buffer
   for component in Component.all {
     channel = format.channel(component)

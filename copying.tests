@@ -90,17 +90,23 @@ test "every pair of formats gets the plain version's answer" {
 }
 
 type Small = Int where 1 <= it <= 20
+type SmallBorder = Int where 0 <= it <= 19
+
+// What can differ between a copy's source and its target.
+data Storage { format: Format, border: SmallBorder, row_alignment: Small }
+
+fn Storage.layout(self, width: Side, height: Side) -> Layout {
+  Layout.padded(@format, width, height, Border.all(@border), @row_alignment)
+}
 
 test "any two layouts get the plain version's answer" (
-  formats: [Format; 2],
-  n: [Small; 6],
+  width: Small,
+  height: Small,
+  source: Storage,
+  target: Storage,
   seed: u64,
 ) {
-  expect_plain_answer(
-    Layout.padded(formats[0], n[0], n[1], Border.all(n[2] - 1), n[3]),
-    Layout.padded(formats[1], n[0], n[1], Border.all(n[4] - 1), n[5]),
-    seed,
-  )
+  expect_plain_answer(source.layout(width, height), target.layout(width, height), seed)
 }
 
 // Gives each of the target's samples the mean of what the pixels that share it had in the source.

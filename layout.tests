@@ -31,10 +31,19 @@ test "the largest layout doesn't overflow" {
 }
 
 type Small = Int where 1 <= it <= 9
+type SmallBorder = Int where 0 <= it <= 8
 
-test "no byte belongs to two rows" (format: Format, width: Small, height: Small, n: [Small; 5]) {
-  border = Border { left: n[0] - 1, top: n[1] - 1, right: n[2] - 1, bottom: n[3] - 1 }
-  layout = Layout.padded(format, width, height, border, n[4])
+test "no byte belongs to two rows" (
+  format: Format,
+  width: Small,
+  height: Small,
+  left: SmallBorder,
+  top: SmallBorder,
+  right: SmallBorder,
+  bottom: SmallBorder,
+  row_alignment: Small,
+) {
+  layout = Layout.padded(format, width, height, Border { left, top, right, bottom }, row_alignment)
   var owners = List.filled(layout.size, 0)
   for plane in layout.planes {
     for y in -plane.top..plane.rows + plane.bottom {
