@@ -1,8 +1,9 @@
 import ./format { Format }
+import ./helpers { planned }
 import ./layout { Border, Rect }
 
 test "a packed row repeats its edge pixel, and not its edge pair" {
-  layout = Layout.padded(:yuyv, 3, 1, Border { left: 1, right: 1 }, 1)
+  layout = planned(:yuyv, 3, 1, Border { left: 1, right: 1 }, 1)
   var buffer = layout.new_buffer()
   buffer[4..12].copy_from([1, 50, 2, 60, 3, 70, 0, 80])
   fill(edit buffer, layout)
@@ -22,7 +23,7 @@ test "each sample in a border becomes the nearest one in the picture" (
   row_alignment: Small,
 ) {
   format = each(Format.all)
-  layout = Layout.padded(format, width, height, Border { left, top, right, bottom }, row_alignment)
+  layout = planned(format, width, height, Border { left, top, right, bottom }, row_alignment)
   var buffer = List.filled_by(layout.size, i => u8(i % 251)), expected = copy buffer
   for component in Component.all {
     channel = format.channel(component)
@@ -46,7 +47,7 @@ test "each sample in a border becomes the nearest one in the picture" (
 }
 
 test "a crop has no border, so filling it leaves the picture around it alone" {
-  whole = Layout.padded(each(Format.all), 8, 8, Border.all(2), 4)
+  whole = planned(each(Format.all), 8, 8, Border.all(2), 4)
   before = List.filled_by(whole.size, i => u8(i % 251))
   var buffer = copy before
   fill(edit buffer, whole.crop(Rect { x: 2, y: 2, width: 4, height: 4 }))

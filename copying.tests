@@ -1,5 +1,6 @@
 import random
 import ./format { Format }
+import ./helpers { planned }
 import ./layout { Border, Rect }
 
 fn noise(size: Size, seed: u64) -> List<u8> {
@@ -43,7 +44,7 @@ test "a picture comes back exactly from any format with as much color detail" {
 
 test "a copy into a crop leaves the rest of the buffer alone" {
   (first, second) = (each(Format.all), each(Format.all))
-  whole = Layout.padded(second, 12, 8, Border.all(2), 8)
+  whole = planned(second, 12, 8, Border.all(2), 8)
   crop = whole.crop(Rect { x: 2, y: 2, width: 6, height: 4 })
   small = Layout.tight(first, 6, 4)
   var buffer = whole.new_buffer(), expected = whole.new_buffer()
@@ -83,8 +84,8 @@ fn expect_plain_answer(source_layout: Layout, target_layout: Layout, seed: u64) 
 test "every pair of formats gets the plain version's answer" {
   (first, second) = (each(Format.all), each(Format.all))
   for (width, height) in [(1, 1), (2, 2), (1, 4), (5, 1), (6, 5), (131, 3), (262, 2)] {
-    source_layout = Layout.padded(first, width, height, Border { left: 1, bottom: 1 }, 3)
-    expect_plain_answer(source_layout, Layout.padded(second, width, height, Border.all(2), 8), 7)
+    source_layout = planned(first, width, height, Border { left: 1, bottom: 1 }, 3)
+    expect_plain_answer(source_layout, planned(second, width, height, Border.all(2), 8), 7)
     expect_plain_answer(Layout.tight(first, width, height), Layout.tight(second, width, height), 8)
   }
 }
@@ -96,7 +97,7 @@ type SmallBorder = Int where 0 <= it <= 19
 data Storage { format: Format, border: SmallBorder, row_alignment: Small }
 
 fn Storage.layout(self, width: Side, height: Side) -> Layout {
-  Layout.padded(@format, width, height, Border.all(@border), @row_alignment)
+  planned(@format, width, height, Border.all(@border), @row_alignment)
 }
 
 test "any two layouts get the plain version's answer" (

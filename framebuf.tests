@@ -1,3 +1,5 @@
+import ./helpers { planned }
+
 test "rows can be written in place" {
   plan = Plan([Stage { name: "blur", accepts: [:i444], border: Border { left: 1, top: 1 } }], 2, 1)
   frame = plan.layout_for(0)
@@ -10,14 +12,9 @@ test "rows can be written in place" {
 
 // The tests of copying.stet and borders.stet call the functions behind these two.
 
-fn bordered_layout(format: Format, width: Side, height: Side) -> Layout {
-  Plan([Stage { name: "blur", accepts: [format], border: Border.all(1) }], width, height)
-    .layout_for(0)
-}
-
 // Copies in a picture of one pixel, whose Y, U and V are those letters, and fills its borders.
 fn surrounded(format: Format) -> Text {
-  frame = bordered_layout(format, 1, 1)
+  frame = planned(format, 1, 1, Border.all(1))
   var buffer = List.filled(frame.size, u8('?'))
   repack("yuv", Layout.tight(:i444, 1, 1), edit buffer, frame)
   fill_borders(edit buffer, frame)
@@ -38,7 +35,7 @@ test surrounded {
 }
 
 test "each of three planes gets its own edges and corners" {
-  frame = bordered_layout(:i420, 2, 2)
+  frame = planned(:i420, 2, 2, Border.all(1))
   var buffer = frame.new_buffer()
   repack("abcduv", Layout.tight(:i420, 2, 2), edit buffer, frame)
   fill_borders(edit buffer, frame)

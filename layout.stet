@@ -194,7 +194,9 @@ pub fn Layout.tight(format: Format, width: Side, height: Side) -> Layout {
 
   claim result.size == end_of_planes(result.planes, result.planes.size)
 
-  Layout.padded(format, width, height, Border {}, 1)
+  first = format.block(0).bytes_for(width)
+  last = format.block(format.plane_count() - 1).bytes_for(width)
+  Layout.with_strides(format, width, height, Border {}, 0, [first, last, last], 1)
 }
 
 // Returns where in the buffer to find one component of a pixel, in any format. Pixels that share a
@@ -257,46 +259,9 @@ internal fn bordered_row_size(block: Block, width: Side, border: Border) -> Int 
   block.bytes_for(border.left) + block.bytes_for(width) + block.bytes_for(border.right)
 }
 
-// Returns the least stride that's a multiple of the alignment and has room for a row and its
-// borders.
-fn least_stride(block: Block, width: Side, border: Border, alignment: Stride) -> Int {
-  bordered_row_size(block, width, border).round_up(alignment)
-}
-
-// Gives each plane its least stride. The first byte of the picture in every row is at a multiple of
-// the alignment.
-internal fn Layout.padded(
-  format: Format,
-  width: Side,
-  height: Side,
-  border: Border,
-  alignment: Stride,
-) -> Layout {
-  require every i in 0..format.plane_count() {
-    least_stride(format.block(i), width, border, alignment) <= stride_limit
-  }
-
-  claim result.holds(format, width, height) and result.border == border
-  claim every i, plane in result.planes {
-    plane.offset % alignment == 0
-      and plane.stride == least_stride(format.block(i), width, border, alignment)
-      and plane.padding_rows == 0
-  }
-
-  // Less than one unit of alignment is left before each plane.
-  claim every i, plane in result.planes {
-    0 <= plane.first_byte() - end_of_planes(result.planes, i) < alignment
-  }
-
-  claim result.size == end_of_planes(result.planes, result.planes.size)
-
-  first = least_stride(format.block(0), width, border, alignment)
-  last = least_stride(format.block(format.plane_count() - 1), width, border, alignment)
-  Layout.with_strides(format, width, height, border, 0, [first, last, last], alignment)
-}
-
 // A stride for each plane. Those past a format's last plane mean nothing. Two color planes are
-// always alike, so the first plane and the last decide all three.
+// always alike, so the first plane and the last decide all three. They're listed, and not
+// filled in by a loop, since the compiler would then lose track of them and leave guards.
 internal type Strides = [Stride; 3]
 
 // Puts the planes one after another, each with its first picture byte at a multiple of the

@@ -1,3 +1,5 @@
+import ./helpers { planned }
+
 // Returns each plane's offset and stride.
 fn places(layout: Layout) -> List<(Int, Int)> {
   layout.planes.map(plane => (Int(plane.offset), Int(plane.stride)))
@@ -13,7 +15,7 @@ test "a tight layout has the sizes that raw video files have" {
 }
 
 test "borders and alignment, worked by hand" {
-  layout = Layout.padded(:i420, 100, 10, Border.all(4), 16)
+  layout = planned(:i420, 100, 10, Border.all(4), 16)
 
   // Y has 4 rows of 112 bytes and then 4 bytes before it, which rounds up to 464, and ends 14 rows
   // later at 2032. U has 2 rows of 64 bytes and then 2 bytes before it, and so has V.
@@ -22,11 +24,11 @@ test "borders and alignment, worked by hand" {
 }
 
 test "a left border doesn't cost a whole unit of alignment in every row" {
-  expect places(Layout.padded(:yuyv, 16, 1, Border { left: 2 }, 64)) == [(64, 64)]
+  expect places(planned(:yuyv, 16, 1, Border { left: 2 }, 64)) == [(64, 64)]
 }
 
 test "the largest layout doesn't overflow" {
-  layout = Layout.padded(:i444, 65_536, 65_536, Border.all(65_536), stride_limit)
+  layout = planned(:i444, 65_536, 65_536, Border.all(65_536), stride_limit)
   expect layout.size == 3 * (3 * 65_536 + 1) * stride_limit
 }
 
@@ -43,7 +45,7 @@ test "no byte belongs to two rows" (
   bottom: SmallBorder,
   row_alignment: Small,
 ) {
-  layout = Layout.padded(format, width, height, Border { left, top, right, bottom }, row_alignment)
+  layout = planned(format, width, height, Border { left, top, right, bottom }, row_alignment)
   var owners = List.filled(layout.size, 0)
   for plane in layout.planes {
     for y in -plane.top..plane.rows + plane.bottom {
@@ -57,7 +59,7 @@ test "no byte belongs to two rows" (
 }
 
 test "a crop describes part of the same buffer" {
-  layout = Layout.padded(:i420, 100, 10, Border.all(4), 16)
+  layout = planned(:i420, 100, 10, Border.all(4), 16)
   crop = layout.crop(Rect { x: 10, y: 4, width: 20, height: 6 })
   expect places(crop)
     == [(464 + 4 * 112 + 10, 112), (2176 + 2 * 64 + 5, 64), (2768 + 2 * 64 + 5, 64)]
@@ -152,7 +154,7 @@ test lettered {
 }
 
 test "each pixel of a crop has the samples that it had in the picture" {
-  layout = Layout.padded(each(Format.all), 7, 5, Border.all(3), 8)
+  layout = planned(each(Format.all), 7, 5, Border.all(3), 8)
   for (x, width) in runs(7) {
     for (y, height) in runs(5) {
       crop = layout.crop(Rect { x, y, width, height }) catch :splits_color { continue }

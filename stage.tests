@@ -1,3 +1,5 @@
+import ./helpers { planned }
+
 fn joined(stages: [Stage]) -> Demands? {
   var demands = Demands {}
   for stage in stages { demands = try demands.joined_by(stage, 720) }
@@ -14,7 +16,7 @@ test "demands combine into the least that serves everyone" {
 }
 
 test "a stage that states only its formats can use even the longest stride" {
-  expect plain.can_use(Layout.padded(:nv12, 2, 2, Border {}, stride_limit))
+  expect plain.can_use(planned(:nv12, 2, 2, Border {}, stride_limit))
 }
 
 test "alignments whose common multiple is too large for any stride don't combine" {
@@ -35,7 +37,7 @@ test "the largest stride applies to the color planes too" {
 }
 
 test "a stage can't use a layout that misses any one demand" {
-  layout = Layout.padded(:nv12, 100, 10, Border.all(4), 16)
+  layout = planned(:nv12, 100, 10, Border.all(4), 16)
   stage = Stage { ..plain, row_alignment: 16, border: Border.all(4), max_stride: 112 }
   expect stage.can_use(layout)
   expect not Stage { ..stage, accepts: [:nv21] }.can_use(layout)

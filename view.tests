@@ -1,3 +1,4 @@
+import ./helpers { planned }
 import ./layout { Border }
 
 fn counting(size: Size) -> List<u8> { List.filled_by(size, i => u8(i)) }
@@ -10,7 +11,7 @@ test "a view reads each plane's rows" {
 }
 
 test "a view reaches the borders on every side" {
-  layout = Layout.padded(:i444, 2, 2, Border.all(1), 8)
+  layout = planned(:i444, 2, 2, Border.all(1), 8)
   buffer = counting(layout.size)
   view = PlaneView(buffer, layout, 0)
   expect view.row(0) == [16, 17]
