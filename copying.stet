@@ -90,20 +90,27 @@ pub spec fn merged(
 
 type Picture { buffer: [u8], layout: read Layout } where layout.size <= buffer.size
 
-// Rows that are built here before they're interleaved.
-type Scratch { brightness: List<u8>, pairs: List<u8>, colors: ColorRows }
-type ColorRows { even: List<u8>, odd: List<u8> }
-
 // How many samples a row of pixels has.
 fn samples_across(width: Side, sampling: Sampling) -> Int {
   if sampling.across == 1 { width } else { (width + 1) / 2 }
 }
 
-fn Scratch.fits(self, count: Size) -> Bool {
-  @brightness.size == 2 * count and @pairs.size == 2 * count and @colors.fit(count)
-}
+// Rows that are built here before they're interleaved. The two colors, of `count` samples each,
+// make the pairs. Those and the brightness make a packed row.
+type Scratch { brightness: List<u8>, pairs: List<u8>, colors: ColorRows }
+  where brightness.size == 2 * colors.count and pairs.size == 2 * colors.count
 
-fn ColorRows.fit(self, count: Size) -> Bool { @even.size == count and @odd.size == count }
+type ColorRows { count: Size, even: List<u8>, odd: List<u8> }
+  where even.size == count and odd.size == count
+
+fn Scratch.new(target: Layout) -> Scratch {
+  count = samples_across(target.width, target.format.sampling)
+  Scratch {
+    brightness: List.filled(2 * count, u8(0)),
+    pairs: List.filled(2 * count, u8(0)),
+    colors: ColorRows { count, even: List.filled(count, u8(0)), odd: List.filled(count, u8(0)) },
+  }
+}
 
 // Goes down the picture once, so that a source row is still in the cache each time it's needed.
 fn convert(source: Picture, edit target: [u8], layout: Layout) {
@@ -131,15 +138,6 @@ fn convert(source: Picture, edit target: [u8], layout: Layout) {
   proof rows_make_a_copy(source, target, layout)
 }
 
-fn Scratch.new(target: Layout) -> Scratch {
-  colors = target.width.ceil_div(target.format.sampling.across)
-  Scratch {
-    brightness: List.filled(2 * colors, u8(0)),
-    pairs: List.filled(2 * colors, u8(0)),
-    colors: ColorRows { even: List.filled(colors, u8(0)), odd: List.filled(colors, u8(0)) },
-  }
-}
-
 // Each method below fills `out` with a row of the target, whose first row of pixels is y.
 
 // A row of any of the target's planes.
@@ -151,15 +149,12 @@ fn Picture.plane_row(
   edit scratch: Scratch,
   edit out: [u8],
 ) {
-  spec count = samples_across(@layout.width, target.sampling)
-
   require 0 <= y < @layout.height and plane < target.plane_count()
-  require scratch.fits(samples_across(@layout.width, target.sampling))
-    and out.size == target.block(plane).bytes_for(@layout.width)
-
   require y % target.block(plane).height == 0
+  require scratch.colors.count == samples_across(@layout.width, target.sampling)
+  require out.size == target.block(plane).bytes_for(@layout.width)
 
-  claim scratch.fits(count)
+  claim scratch.colors.count == old scratch.colors.count
   claim @fills_row(out, target, plane, y)
 
   if target.family is :packed { return @packed_row(y, target, edit scratch, edit out) }
@@ -180,6 +175,10 @@ inline fn Picture.brightness_row(self, y: Int, edit out: [u8]) {
 // One of the source's color channels, at the target's sampling.
 fn Picture.color_row(self, y: Int, channel: Channel, target: Sampling, edit out: [u8]) {
   require 0 <= y < @layout.height and y % target.down == 0 and @has_color_in(channel.plane)
+
+  // If both have as many samples across, each byte of `out` comes from one sample, so the source's
+  // row only has to have that many. That lets `paired_row` pass U and V as one channel, with twice
+  // the samples. Otherwise it's a single color, whose whole row is halved or doubled.
   require if @layout.format.sampling.across == target.across {
     channel.step * out.size <= @layout.planes[channel.plane].row_size
   } else {
@@ -206,14 +205,12 @@ fn Picture.color_row(self, y: Int, channel: Channel, target: Sampling, edit out:
 
 // U and V in turn, in the target's order.
 fn Picture.paired_row(self, y: Int, target: Format, edit scratch: ColorRows, edit out: [u8]) {
-  spec count = samples_across(@layout.width, target.sampling)
-
   require 0 <= y < @layout.height and y % target.sampling.down == 0
-  require scratch.fit(samples_across(@layout.width, target.sampling))
-    and out.size == 2 * samples_across(@layout.width, target.sampling)
+  require scratch.count == samples_across(@layout.width, target.sampling)
+  require out.size == 2 * scratch.count
 
-  claim scratch.fit(count)
-  claim every i in 0..count {
+  claim scratch.count == old scratch.count
+  claim every i in 0..scratch.count {
     out[2 * i] == @resampled(@layout.format.channel(leading_color(target)), target.sampling, i, y)
       and out[2 * i + 1]
         == @resampled(@layout.format.channel(trailing_color(target)), target.sampling, i, y)
@@ -245,43 +242,37 @@ fn Picture.paired_row(self, y: Int, target: Format, edit scratch: ColorRows, edi
 
 // Brightness and color in turn.
 fn Picture.packed_row(self, y: Int, target: Format, edit scratch: Scratch, edit out: [u8]) {
-  spec count = samples_across(@layout.width, target.sampling)
-
   require 0 <= y < @layout.height and target.family is :packed
-  require scratch.fits(samples_across(@layout.width, target.sampling))
-    and out.size == 4 * samples_across(@layout.width, target.sampling)
+  require scratch.colors.count == samples_across(@layout.width, target.sampling)
+  require out.size == 4 * scratch.colors.count
 
-  claim scratch.fits(count)
-  claim every x in 0..2 * count {
+  claim scratch.colors.count == old scratch.colors.count
+  claim every x in 0..2 * scratch.colors.count {
     target.channel(:y).sample(out, x) == @layout.sample(@buffer, :y, min(x, @layout.width - 1), y)
   }
 
-  claim every i in 0..count {
+  claim every i in 0..scratch.colors.count {
     target.channel(:u).sample(out, i)
         == @resampled(@layout.format.channel(:u), target.sampling, i, y)
       and target.channel(:v).sample(out, i)
         == @resampled(@layout.format.channel(:v), target.sampling, i, y)
   }
 
-  first_row = row(@buffer, @layout.planes[0], y)
-  if @layout.width % 2 == 0 and @layout.format.family is :packed {
-    if @layout.format == target {
-      out.copy_from(first_row)
-    } else {
-      rows.swap_pairs(first_row, edit out)
-    }
-
-    return
+  width = @layout.width
+  source_row = row(@buffer, @layout.planes[0], y)
+  brightness = if width % 2 == 1 {
+    // The row has room for one more Y than it has pixels. It gets the last one's.
+    @brightness_row(y, edit scratch.brightness[..width])
+    scratch.brightness[width] = scratch.brightness[width - 1]
+    scratch.brightness[..]
+  } else if @layout.format.family is :packed {
+    // The source's row has the color too, and at most needs its order changed.
+    if @layout.format == target { return out.copy_from(source_row) }
+    return rows.swap_pairs(source_row, edit out)
+  } else {
+    source_row  // The first plane of any other source has only Y.
   }
 
-  // A packed row of odd width has room for one more Y than it has pixels. It gets the last one's.
-  if @layout.width % 2 == 1 {
-    @brightness_row(y, edit scratch.brightness[..@layout.width])
-    scratch.brightness[@layout.width] = scratch.brightness[@layout.width - 1]
-  }
-
-  // A source of even width is planar or semi-planar by now, so its first plane has only Y.
-  brightness = if @layout.width % 2 == 1 { scratch.brightness[..] } else { first_row }
   @paired_row(y, target, edit scratch.colors, edit scratch.pairs)
   if target.channel(:y).first == 0 {
     rows.interleave(brightness, scratch.pairs, edit out)
