@@ -1,5 +1,9 @@
 // Fills a picture's borders with its nearest edge, so that a filter can read past the picture
 // without a test at each pixel.
+//
+// No guard may be left here, since a program that adds the package counts each as a possible panic.
+// So what an index relies on is a `require`, which removes the guards below it, as a
+// `proved require` doesn't.
 
 part proofs/borders
 
@@ -83,6 +87,8 @@ fn fill_plane(edit buffer: [u8], layout: Layout, i: Size) {
 // Fills the left and right borders of a channel that has `count` samples in each row.
 fn fill_sides(edit buffer: [u8], plane: Plane, channel: Channel, count: Side) {
   require plane.end_byte() <= buffer.size and count * channel.step <= plane.row_size
+
+  // Only the claims need this. As a `require`, it would leave a guard at the call.
   proved require plane.left % channel.step == 0
 
   spec start = plane.left + channel.first
@@ -115,6 +121,8 @@ fn fill_sides(edit buffer: [u8], plane: Plane, channel: Channel, count: Side) {
 // Repeats the sample at `first` to the start of the row, and the one at `last` to its end.
 inline fn repeat_ends(edit row: [u8], channel: Channel, first: Size, last: Size) {
   require first <= last < row.size
+
+  // As in `fill_sides`, a `require` would leave a guard at the call.
   proved require first % channel.step == channel.first and last % channel.step == channel.first
 
   claim has_ends_repeated(old row, row, channel, first, last)

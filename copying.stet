@@ -1,4 +1,8 @@
 // Copies a picture from one layout to another.
+//
+// The functions here say `require`, and not `proved require`, because only a `require` removes the
+// guards in the body below it. A program that adds the package counts each guard that's left as a
+// possible panic. The compiler shows that every call meets them, so they aren't tested at run time.
 
 part proofs/copying
 
