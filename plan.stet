@@ -3,9 +3,10 @@
 // Stages that can share a buffer still can when some of them leave. So nothing is lost by making
 // each stretch as long as possible, and one pass from the first stage finds the fewest.
 
+import ./demands { Demands, is_no_wider, satisfies }
 import ./format { Format, Sampling, has_detail }
 import ./layout { BufferAlignment, CropError, Layout, Rect, Side, allows_crop, has_whole_strides }
-import ./stage { Demands, Stage, is_no_wider, meets, satisfies }
+import ./stage { Stage, meets }
 
 must not panic
 

@@ -1,6 +1,6 @@
 // Why joined demands ask just what their stages do, and why no layout has smaller strides.
 
-part of stage
+part of demands
 
 // A layout with these strides satisfies the demands, if its planes are placed as early as they can
 // be.
