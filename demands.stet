@@ -9,15 +9,15 @@ import ./layout {
 }
 import ./multiples { divides_in_turn, least_common_multiple, least_factor, lower_power_divides }
 import ./stage {
-  Stage, has_aligned_planes, has_fixed_stride, has_no_gaps, has_one_stride, has_room, has_rows_for,
-  is_aligned, meets, padded_height,
+  Stage, has_aligned_planes, has_aligned_rows, has_border, has_fixed_stride, has_no_gaps,
+  has_one_stride, has_rows_for, has_strides_up_to, meets, padded_height,
 }
 
 must not panic
 
 // What some stages demand together for a picture of one height, apart from the arrangement.
 internal data Demands {
-  alignment: Stride = 1,
+  row_alignment: Stride = 1,
   border: Border = Border {},
   max_stride: Stride = stride_limit,
   one_stride: Bool = false,
@@ -28,9 +28,11 @@ internal data Demands {
   gapless_padding: Pixels? = none,
 } where gapless_padding is not some(rows) or (one_stride and rows <= padding)
 
+// Like `meets`, for joined demands.
 internal spec fn satisfies(layout: Layout, demands: Demands) -> Bool {
-  has_room(layout, demands.border, demands.max_stride)
-    and is_aligned(layout, demands.alignment)
+  has_border(layout, demands.border)
+    and has_strides_up_to(layout, demands.max_stride)
+    and has_aligned_rows(layout, demands.row_alignment)
     and (not demands.one_stride or has_one_stride(layout))
     and has_fixed_stride(layout, demands.fixed_stride)
     and has_rows_for(layout, layout.height + demands.padding)
@@ -51,8 +53,8 @@ internal fn Demands.joined_by(self, stage: Stage, height: Side) -> Demands? {
   }
 
   claim if result is some(both) {
-    both.alignment % stage.row_alignment == 0 and every n: Stride {
-      if @alignment % n == 0 { both.alignment % n == 0 }
+    both.row_alignment % stage.row_alignment == 0 and every n: Stride {
+      if @row_alignment % n == 0 { both.row_alignment % n == 0 }
     }
   }
 
@@ -66,13 +68,13 @@ internal fn Demands.joined_by(self, stage: Stage, height: Side) -> Demands? {
     return none
   }
 
-  alignment = least_common_multiple(@alignment, stage.row_alignment)
+  row_alignment = least_common_multiple(@row_alignment, stage.row_alignment)
   prove every layout: Layout {
-    if is_aligned(layout, @alignment) and is_aligned(layout, stage.row_alignment) {
-      alignment <= stride_limit
+    if has_aligned_rows(layout, @row_alignment) and has_aligned_rows(layout, stage.row_alignment) {
+      row_alignment <= stride_limit
     }
   } by {
-    prove layout.planes[0].stride % alignment == 0
+    prove layout.planes[0].stride % row_alignment == 0
   }
 
   // The larger of two powers of two is a multiple of both.
@@ -82,7 +84,7 @@ internal fn Demands.joined_by(self, stage: Stage, height: Side) -> Demands? {
 
   padding = stage.padding(height)
   Demands {
-    alignment: try Stride.of(alignment),
+    row_alignment: try Stride.of(row_alignment),
     border: @border.union(stage.border),
     max_stride: min(@max_stride, stage.max_stride),
     one_stride: @one_stride or stage.one_stride or stage.no_gaps,
@@ -100,14 +102,14 @@ internal fn Demands.joined_by(self, stage: Stage, height: Side) -> Demands? {
 // A plane's first picture byte starts a row too, so it has to be a multiple of both alignments.
 internal fn Demands.buffer_alignment(self) -> BufferAlignment {
   claim every n: Size {
-    (n % result == 0) == (n % @alignment == 0 and n % @plane_alignment == 0)
+    (n % result == 0) == (n % @row_alignment == 0 and n % @plane_alignment == 0)
   }
 
   claim every n: Stride {
-    if @alignment % n == 0 or @plane_alignment % n == 0 { result % n == 0 }
+    if @row_alignment % n == 0 or @plane_alignment % n == 0 { result % n == 0 }
   }
 
-  least_common_multiple(@alignment, @plane_alignment)
+  least_common_multiple(@row_alignment, @plane_alignment)
 }
 
 // Returns a layout that satisfies the demands, or none if there isn't one in this format.
@@ -125,9 +127,9 @@ internal fn Demands.layout(self, format: Format, width: Side, height: Side) -> L
   claim (result is none) == (@strides(format, width, height) is none)
 
   strides = try @strides(format, width, height)
-  alignment = @buffer_alignment()
-  layout = Layout.with_strides(format, width, height, @border, @padding, strides, alignment)
-  proof is_satisfied(self, layout, strides, alignment)
+  buffer_alignment = @buffer_alignment()
+  layout = Layout.with_strides(format, width, height, @border, @padding, strides, buffer_alignment)
+  proof is_satisfied(self, layout, strides, buffer_alignment)
   layout
 }
 

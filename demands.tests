@@ -12,7 +12,7 @@ test "demands combine into the least that serves everyone" {
   a = Stage { ..plain, row_alignment: 48, border: Border { left: 8, top: 1 }, max_stride: 4096 }
   b = Stage { ..plain, row_alignment: 32, border: Border { left: 2, bottom: 3 }, max_stride: 8192 }
   border = Border { left: 8, top: 1, bottom: 3 }
-  expect joined([a, b]) == Demands { alignment: 96, border, max_stride: 4096 }
+  expect joined([a, b]) == Demands { row_alignment: 96, border, max_stride: 4096 }
 }
 
 test "alignments whose common multiple is too large for any stride don't combine" {
@@ -22,7 +22,7 @@ test "alignments whose common multiple is too large for any stride don't combine
 }
 
 test "a stride may be exactly the largest" {
-  demands = Demands { alignment: 64, border: Border { left: 16, right: 16 }, max_stride: 1344 }
+  demands = Demands { row_alignment: 64, border: Border { left: 16, right: 16 }, max_stride: 1344 }
   expect demands.layout(:nv12, 1312, 720)?.planes.map(plane => Int(plane.stride)) == [1344, 1344]
   expect demands.layout(:nv12, 1313, 720) is none
 }

@@ -5,8 +5,9 @@ part of stage
 
 pub spec fn meets(layout: Layout, stage: Stage) -> Bool {
   stage.accepts.has(layout.format)
-    and has_room(layout, stage.border, stage.max_stride)
-    and is_aligned(layout, stage.row_alignment)
+    and has_border(layout, stage.border)
+    and has_strides_up_to(layout, stage.max_stride)
+    and has_aligned_rows(layout, stage.row_alignment)
     and (not (stage.one_stride or stage.no_gaps) or has_one_stride(layout))
     and has_fixed_stride(layout, stage.fixed_stride)
     and has_rows_for(layout, padded_height(stage, layout.height))
@@ -18,15 +19,18 @@ pub spec fn padded_height(stage: Stage, height: Int) -> Int {
   (height + stage.height_multiple - 1) / stage.height_multiple * stage.height_multiple
 }
 
-internal spec fn has_room(layout: Layout, border: Border, max_stride: Int) -> Bool {
+internal spec fn has_border(layout: Layout, border: Border) -> Bool {
   layout.border.left >= border.left
     and layout.border.top >= border.top
     and layout.border.right >= border.right
     and layout.border.bottom >= border.bottom
-    and every plane in layout.planes { plane.stride <= max_stride }
 }
 
-internal spec fn is_aligned(layout: Layout, alignment: Stride) -> Bool {
+internal spec fn has_strides_up_to(layout: Layout, max_stride: Int) -> Bool {
+  every plane in layout.planes { plane.stride <= max_stride }
+}
+
+internal spec fn has_aligned_rows(layout: Layout, alignment: Stride) -> Bool {
   every plane in layout.planes {
     plane.offset % alignment == 0 and plane.stride % alignment == 0
   }

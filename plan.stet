@@ -308,7 +308,7 @@ fn longest_in(format: Format, stages: [Stage], start: Size, width: Side, height:
   while end < stages.size and stages[end].accepts.has(format) {
     invariant every i in start..end {
       stages[i].accepts.has(format)
-        and demands.alignment % stages[i].row_alignment == 0
+        and demands.row_alignment % stages[i].row_alignment == 0
         and demands.plane_alignment % stages[i].plane_alignment == 0
     }
 

@@ -1,4 +1,8 @@
 // Finds the least strides that satisfy some demands, in one format.
+//
+// Ordinarily each plane's stride is found by itself. With one stride, they're all made from one
+// number, which is called the unit: each plane's stride is one unit or two, as `stride_units` says.
+// In I420, a unit of 448 gives strides of 896, 448 and 448. The search is then for the least unit.
 
 part of demands
 
@@ -37,12 +41,13 @@ fn Demands.needs_a_gap(self, format: Format, height: Side) -> Bool {
   false
 }
 
-// No layout that satisfies the demands has a smaller stride in this plane.
+// No layout that satisfies the demands has a smaller stride in this plane. Two color planes are
+// alike, so the answer for the second of them holds for the first too.
 fn Demands.least_stride(self, format: Format, plane: Size, width: Side, height: Side) -> Int? {
   require plane < format.plane_count()
 
   claim if result is some(stride) {
-    stride >= @least_bytes(format, plane, width) and stride % @alignment == 0
+    stride >= @least_bytes(format, plane, width) and stride % @row_alignment == 0
   }
 
   claim if @one_stride and result is some(stride) {
@@ -51,7 +56,9 @@ fn Demands.least_stride(self, format: Format, plane: Size, width: Side, height: 
 
   claim every other: Layout {
     if other.holds(format, width, height) and satisfies(other, self) {
-      result is some(stride) and stride <= other.planes[plane].stride
+      result is some(stride)
+        and stride <= other.planes[plane].stride
+        and (plane < 2 or stride <= other.planes[1].stride)
     }
   } by {
     if other.holds(format, width, height) and satisfies(other, self) {
@@ -64,9 +71,11 @@ fn Demands.least_stride(self, format: Format, plane: Size, width: Side, height: 
     return (try @least_unit(format, width, height)) * format.stride_units(plane)
   }
 
-  @least_bytes(format, plane, width).round_up(@alignment)
+  @least_bytes(format, plane, width).round_up(@row_alignment)
 }
 
+// Returns the least unit that makes every plane's stride long enough and keeps the rows and planes
+// aligned, or none if that's more than any stride can be.
 fn Demands.least_unit(self, format: Format, width: Side, height: Side) -> Stride? {
   claim if result is some(unit) { @admits_unit(format, width, height, unit) }
   claim every other: Stride {
@@ -79,30 +88,30 @@ fn Demands.least_unit(self, format: Format, width: Side, height: Side) -> Stride
     @least_bytes(format, last, width).ceil_div(format.stride_units(last)),
   )
 
-  Stride.of(least.round_up(try @unit_alignment(format, height)))
+  Stride.of(least.round_up(try @unit_step(format, height)))
 }
 
-// Returns what the unit of one stride has to be a multiple of, or none if no stride could be.
-fn Demands.unit_alignment(self, format: Format, height: Side) -> Stride? {
+// Returns what the unit has to be a multiple of, or none if no stride could be.
+fn Demands.unit_step(self, format: Format, height: Side) -> Stride? {
   claim every unit: Stride {
     @aligns(format, height, unit, format.plane_count() - 1)
-      == (result is some(alignment) and unit % alignment == 0)
+      == (result is some(step) and unit % step == 0)
   }
 
   // Some plane's stride is just the unit.
-  var alignment = @alignment
+  var step = @row_alignment
 
   // With no gaps, only a wider stride can move the next plane to where it's aligned.
-  padding = @gapless_padding else return alignment
+  padding = @gapless_padding else return step
   for i in 0..format.plane_count() - 1 {
-    invariant every unit: Stride { @aligns(format, height, unit, i) == (unit % alignment == 0) }
+    invariant every unit: Stride { @aligns(format, height, unit, i) == (unit % step == 0) }
 
     units = format.padded_rows(i, height, padding) * format.stride_units(i)
     factor = least_factor(units, @plane_alignment)
-    alignment = try Stride.of(least_common_multiple(alignment, factor))
+    step = try Stride.of(least_common_multiple(step, factor))
   }
 
-  alignment
+  step
 }
 
 // Returns what a plane's stride has to reach, whatever it's a multiple of.

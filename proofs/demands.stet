@@ -11,7 +11,7 @@ spec fn Demands.admits(self, format: Format, width: Side, height: Side, strides:
     and (not @one_stride or @aligns(format, height, unit, format.plane_count() - 1))
     and every i in 0..format.plane_count() {
       bordered_row_size(format.block(i), width, @border) <= strides[i] <= @max_stride
-        and strides[i] % @alignment == 0
+        and strides[i] % @row_alignment == 0
         and (not @one_stride or strides[i] == unit * format.stride_units(i))
     }
 }
@@ -31,7 +31,7 @@ spec fn Demands.is_long_enough(self, format: Format, width: Side, unit: Int, cou
 // With this unit the rows are aligned, and so is the end of each of the first `count` planes if
 // there can be no gap after it.
 spec fn Demands.aligns(self, format: Format, height: Side, unit: Int, count: Int) -> Bool {
-  if unit % @alignment != 0 or count > 2 { return false }
+  if unit % @row_alignment != 0 or count > 2 { return false }
   padding = @gapless_padding else return true
   every i in 0..count {
     unit * (rows_in_plane(format, i, height + padding) * format.stride_units(i)) % @plane_alignment
@@ -43,7 +43,8 @@ proof fn joins_exactly(before: Demands, stage: Stage, both: Demands, layout: Lay
   spec padding = padded_height(stage, layout.height) - layout.height
 
   require every n: Size {
-    (n % both.alignment == 0) == (n % before.alignment == 0 and n % stage.row_alignment == 0)
+    (n % both.row_alignment == 0)
+      == (n % before.row_alignment == 0 and n % stage.row_alignment == 0)
   }
 
   require both.border == before.border.union(stage.border)
@@ -65,8 +66,9 @@ proof fn joins_exactly(before: Demands, stage: Stage, both: Demands, layout: Lay
     (satisfies(layout, before) and meets(layout, stage)) == satisfies(layout, both)
   }
 
-  prove is_aligned(layout, both.alignment)
-    == (is_aligned(layout, before.alignment) and is_aligned(layout, stage.row_alignment))
+  prove has_aligned_rows(layout, both.row_alignment)
+    == (has_aligned_rows(layout, before.row_alignment)
+      and has_aligned_rows(layout, stage.row_alignment))
 
   // Either plane alignment may be the larger.
   larger_alignment_is_enough(layout, before.plane_alignment, stage.plane_alignment)
@@ -130,7 +132,7 @@ proof fn has_aligned_unit(demands: Demands, layout: Layout) {
   reaches_least_bytes(demands, layout)
   prove every i, plane in layout.planes { plane.stride == unit * format.stride_units(i) }
   prove unit == layout.planes[0].stride or unit == layout.planes[1].stride
-  prove unit % demands.alignment == 0
+  prove unit % demands.row_alignment == 0
   if demands.gapless_padding is some(padding) {
     prove every i in 0..layout.planes.size - 1 {
       unit * (rows_in_plane(format, i, layout.height + padding) * format.stride_units(i))
@@ -158,26 +160,27 @@ proof fn is_satisfied(
   demands: Demands,
   layout: Layout,
   strides: Strides,
-  alignment: BufferAlignment,
+  buffer_alignment: BufferAlignment,
 ) {
   require demands.admits(layout.format, layout.width, layout.height, strides)
   require every n: Size {
-    (n % alignment == 0) == (n % demands.alignment == 0 and n % demands.plane_alignment == 0)
+    (n % buffer_alignment == 0)
+      == (n % demands.row_alignment == 0 and n % demands.plane_alignment == 0)
   }
 
   require layout.border == demands.border
   require every i, plane in layout.planes {
-    plane.offset % alignment == 0
+    plane.offset % buffer_alignment == 0
       and plane.stride == strides[i]
       and plane.rows + plane.padding_rows
         == rows_in_plane(layout.format, i, layout.height + demands.padding)
-      and 0 <= plane.first_byte() - end_of_planes(layout.planes, i) < alignment
+      and 0 <= plane.first_byte() - end_of_planes(layout.planes, i) < buffer_alignment
   }
 
   claim satisfies(layout, demands)
 
-  prove has_room(layout, demands.border, demands.max_stride)
-  prove is_aligned(layout, demands.alignment)
+  prove has_border(layout, demands.border) and has_strides_up_to(layout, demands.max_stride)
+  prove has_aligned_rows(layout, demands.row_alignment)
   prove has_aligned_planes(layout, demands.plane_alignment)
   prove has_rows_for(layout, layout.height + demands.padding)
   prove not demands.one_stride or has_one_stride(layout)
@@ -195,12 +198,12 @@ proof fn is_satisfied(
       prove end_of_planes(layout.planes, i) == before.at(0, rows)
       prove rows * before.stride == unit * (rows * layout.format.stride_units(i - 1))
       prove rows * before.stride % demands.plane_alignment == 0
-      divides_in_turn(demands.alignment, before.stride, rows * before.stride)
-      adds_a_multiple(before.offset, rows * before.stride, demands.alignment)
+      divides_in_turn(demands.row_alignment, before.stride, rows * before.stride)
+      adds_a_multiple(before.offset, rows * before.stride, demands.row_alignment)
       adds_a_multiple(before.offset, rows * before.stride, demands.plane_alignment)
       end: Size = before.at(0, rows)
-      prove end % alignment == 0
-      adds_a_multiple(end, plane.offset - end, alignment)
+      prove end % buffer_alignment == 0
+      adds_a_multiple(end, plane.offset - end, buffer_alignment)
     }
   }
 }
