@@ -1,6 +1,6 @@
 // Says where each row of a picture lies in a buffer. A layout holds no pixels.
 
-part crop, report
+part crop, report, proofs/crop
 
 import ./format { Block, Component, Format, Pixels, RowBytes, Sharing, bytes_in_row, rows_in_plane }
 
@@ -153,7 +153,8 @@ spec fn has_shape(
     and plane.bottom == rows_in_plane(format, i, border.bottom)
 }
 
-// Row y of plane i and row z of plane j share no byte, even with their borders.
+// Row y of plane i and row z of plane j share no byte, even with their borders. Users rely on this,
+// so it's here and not in proofs/.
 pub proof fn rows_are_apart(layout: Layout, i: Size, y: Int, j: Size, z: Int) {
   require i < layout.planes.size, j < layout.planes.size, (i, y) != (j, z)
 

@@ -3,6 +3,8 @@
 // Stages that can share a buffer still can when some of them leave. So nothing is lost by making
 // each stretch as long as possible, and one pass from the first stage finds the fewest.
 
+part proofs/plan
+
 import ./demands { Demands, is_no_wider, satisfies }
 import ./format { Format, Sampling, has_detail }
 import ./layout { BufferAlignment, CropError, Layout, Rect, Side, allows_crop, has_whole_strides }
@@ -368,8 +370,6 @@ spec fn can_share(layout: Layout, stages: [Stage], start: Int, end: Int) -> Bool
   0 <= start and end <= stages.size and every i in start..end { meets(layout, stages[i]) }
 }
 
-spec fn end_of(stretch: Stretch?, start: Size) -> Size { stretch?.end else start }
-
 // No layout for a picture of this size suits all of the stages in start..end.
 spec fn cannot_share(stages: [Stage], start: Int, end: Int, width: Side, height: Side) -> Bool {
   0 <= start < end <= stages.size and every layout: Layout {
@@ -383,19 +383,6 @@ spec fn cannot_share(stages: [Stage], start: Int, end: Int, width: Side, height:
 spec fn is_at_fault(stage: Unusable, stages: [Stage], width: Side, height: Side) -> Bool {
   cannot_share(stages, stage.index, stage.index + 1, width, height)
     and stage.name == stages[stage.index].name
-}
-
-spec fn reaches_no_further(
-  format: Format,
-  stages: [Stage],
-  start: Size,
-  end: Size,
-  width: Side,
-  height: Side,
-) -> Bool {
-  every layout: Layout {
-    not (layout.holds(format, width, height) and can_share(layout, stages, start, end + 1))
-  }
 }
 
 // There's a layout for each stage, which meets its demands.
@@ -435,29 +422,4 @@ spec fn changes(layouts: [Layout], count: Int) -> Int {
 
   if count < 2 or count > layouts.size { return 0 }
   changes(layouts, count - 1) + if layouts[count - 1] == layouts[count - 2] { 0 } else { 1 }
-}
-
-proof fn stays_the_same(layouts: [Layout], start: Int, end: Int) {
-  require 0 <= start < end <= layouts.size
-  claim changes(layouts, start + 1) <= changes(layouts, end)
-  claim if changes(layouts, start + 1) == changes(layouts, end) {
-    every i in start..end { layouts[i] == layouts[start] }
-  }
-
-  decreases end
-
-  if end > start + 1 { stays_the_same(layouts, start, end - 1) }
-}
-
-proof fn changes_only_between(stretches: [Stretch], layouts: [Layout], at: Int, count: Int) {
-  require hands_out(stretches, layouts), 0 <= at < stretches.size
-  require stretches[at].start < count <= stretches[at].end
-  claim changes(layouts, count) <= at
-  decreases count
-
-  if count - 1 > stretches[at].start {
-    changes_only_between(stretches, layouts, at, count - 1)
-  } else if at > 0 {
-    changes_only_between(stretches, layouts, at - 1, count - 1)
-  }
 }
