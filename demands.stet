@@ -1,6 +1,6 @@
 // Joins the demands of several stages, and finds the layout that they can share.
 
-part strides, proofs/demands
+part strides, proofs/demands, proofs/strides
 
 import ./format { Format, Pixels, rows_in_plane }
 import ./layout {
