@@ -99,7 +99,10 @@ pub fn Layout.crop(self, rect: Rect) -> Layout fails CropError {
 fn Plane.crop(self, block: Block, x: Pixels, y: Pixels, width: Side, height: Side) -> Plane {
   require block.bytes_for(x) + block.bytes_for(width) <= @row_size
   require block.rows_for(y) + block.rows_for(height) <= @rows
-  require @end_byte() <= 1 << 56
+
+  // This makes the new offset a Size. A plane of a layout meets it, since it ends inside the
+  // buffer, but Plane's own type doesn't say so.
+  require @end_byte() <= Size.largest()
 
   claim is_within(result, self)
 
