@@ -1,7 +1,16 @@
 # framebuf
-Finds a picture buffer layout that a camera, an effects stage and a display all accept, and adds copies only where their demands conflict. It also takes the layout that a driver reports, gives views of the planes, checks crops and does the copies.
+framebuf is a Stet package for programs that pass raw video through several stages, such as a camera, an effects filter and a display. Each stage has its own demands about how a picture lies in memory. The package finds buffer layouts that the stages accept, and adds copies only where their demands conflict. It also does those copies, checks crops, gives access to a picture's rows, and takes the layout that a driver reports.
 
-Add it to a program with `stet add PATH/TO/THIS/FOLDER video/framebuf`.
+## Plan a pipeline
+Make a program and add the package to it. Adding it can take about a minute the first time.
+
+```sh
+stet new call tool empty
+cd call
+stet add PATH/TO/THIS/FOLDER video/framebuf
+```
+
+Replace src/main.stet with this example. It plans three stages, copies a frame from the camera's buffer to the display's, and reads a pixel back.
 
 ```stet
 import video/framebuf { Border, Plan, PlaneView, Rect, Stage }
@@ -29,9 +38,50 @@ fn main() {
 }
 ```
 
-demo/main.stet is a longer program, which passes a frame through all three stages.
+Run it with `stet run`, which prints:
+
+```text
+1 copy, to a stride of 1536
+200
+```
+
+The other examples on this page run in the same way, and the comment after each print gives the values that it shows. For a longer program, which passes a frame through all three stages, run `stet run demo/main.stet` in the package's own folder.
+
+## Terms
+- A picture is made of one-byte **samples** of brightness (Y) and color (U and V). Its **format** arranges them in one, two or three **planes**, each of which is a block of rows.
+- A format's **color detail** is how finely it records color. Every pixel has its own Y, but a square of four pixels shares one U and one V in 4:2:0, and two neighbors in a row do in 4:2:2. In 4:4:4, which has the most detail, no pixels share. A copy to a format with less detail loses color for good.
+- A **layout** says where a picture lies in a buffer. A plane's **offset** is where its picture starts, and its **stride** is the number of bytes from the start of one row to the start of the next.
+- A **border** is room around the picture, for a filter that reads past its edges. **Padding rows** are spare rows below it, for a device that rounds the height up.
+- A **stretch** is a run of neighboring stages that share one buffer, and so one layout. A **plan** divides a pipeline into stretches, with one copy between each and the next.
+
+## Calls
+Most programs make a plan once, allocate a buffer for each stretch, and then call `repack` between the stretches for every frame.
+
+| Call | What it does |
+|-|-|
+| `Plan(stages, width, height)` | Divides the stages into `stretches`, each with a `start`, an `end` and a `layout`. It fails with `Unusable` if a stage can't take the picture even by itself |
+| `Plan(stages, width, height, arriving: format)` | The same, for frames that arrive in that format |
+| `plan.layout_for(i)`, `plan.copies()` | The layout that stage i receives, and the copies between stages for each frame |
+| `plan.loses_color()` | Whether a copy goes to a format with fewer color samples, including one from the arriving format to the first stretch's |
+| `layout.size`, `layout.planes` | The bytes in a buffer, and each plane's `offset`, `stride`, `row_size`, `rows` and `padding_rows` |
+| `Layout.tight(format, width, height)` | The layout with no padding, as in a raw video file |
+| `Layout.from_report(report)` | The layout that a driver reports. It fails with a `ReportError` |
+| `layout.sample_offset(:u, x, y)` | Where a pixel's Y, U or V is, in any format |
+| `PlaneView(buffer, layout, i)` | Reads plane i in place, by `row(y)` or `bordered_row(y)` |
+| `framebuf.row(edit buffer, plane, y)` | A row to write in place. There's a `bordered_row` too |
+| `layout.crop(rect)` | The layout of part of the same buffer. It fails with `:empty`, `:outside_picture` or `:splits_color` |
+| `layout.check_crop(rect)`, `plan.check_crop(rect)` | Just the check, for one layout or for every stretch |
+| `stage.can_use(layout)` | Whether a layout meets a stage's demands. Ask before you hand it a crop, which has no border or padding rows, may not be aligned, and may have gaps |
+| `framebuf.repack(source, layout, edit target, layout)` | Copies a picture between any two layouts of one size, including crops. If both buffers are in one list, see "Two buffers of a pool" |
+| `framebuf.fill_borders(edit buffer, layout)` | Repeats the picture's edges into its borders. Nothing else fills them |
+
+The buffers are yours, and any with at least `layout.size` bytes will do. **Offsets are aligned from the buffer's start.** If a device needs aligned addresses, get its buffer from an allocator that can place it at a multiple of the stretch's `buffer_alignment`, which covers its stages' row and plane alignments. `new_buffer()` doesn't promise that.
+
+**Each plane has its own stride, unless a stage says otherwise.** Without `one_stride` or `no_gaps`, a color plane's can't be worked out from the brightness plane's, even in NV12. Without `no_gaps`, nor can its offset.
 
 ## Stages
+A `Stage` states its demands in these fields.
+
 | Field | What the stage demands |
 |-|-|
 | `accepts` | One of these formats, with its favorite first |
@@ -46,20 +96,22 @@ demo/main.stet is a longer program, which passes a frame through all three stage
 
 Only `name` and `accepts` have to be given. `one_stride` and `no_gaps` ask nothing of YUYV or UYVY.
 
-| Color samples | A plane each for Y, U and V | Y, and then U with V | One plane |
+These are the formats that a stage can accept.
+
+| Color detail | A plane each for Y, U and V | Y, and then U with V | One plane |
 |-|-|-|-|
 | 4:2:0 | `:i420`, `:yv12` | `:nv12`, `:nv21` | |
 | 4:2:2 | `:i422` | `:nv16` | `:yuyv`, `:uyvy` |
 | 4:4:4 | `:i444` | `:nv24` | |
 
-A sample is one byte. A side has 1 to 65,536 pixels, as in AV1 and VP9, and a border 0 to 65,536. A height multiple has the range of a side. A row alignment or a stride is from 1 to 2^31 - 1, and a plane alignment is a power of two up to 2,097,152. Except in a Report, a number outside its range panics, so test one from outside with `Side.of(n)`, `Pixels.of(n)`, `Stride.of(n)` or `PlaneAlignment.of(n)`.
+A side has 1 to 65,536 pixels, as in AV1 and VP9, and a border 0 to 65,536. A height multiple has the range of a side. A row alignment or a stride is from 1 to 2^31 - 1, and a plane alignment is a power of two up to 2,097,152. Except in a Report, a number outside its range panics, so test one from outside with `Side.of(n)`, `Pixels.of(n)`, `Stride.of(n)` or `PlaneAlignment.of(n)`.
 
 ## Plans
 A plan has the fewest copies that the stages allow, and **color is never worth an extra copy.** Among the plans with that few, it keeps the color detail of the first stage's favorite format, and of the format that the first stage is given, or as much of it as any of them can.
 
 If frames come from outside the pipeline, as from a driver, give their format, as in `Plan(stages, 640, 480, arriving: :yuyv)`. The plan then keeps that detail in the same way, and `loses_color()` is also true if the first stretch has less. The first stage needn't accept that format. `copies()` still counts only the copies between stages.
 
-**Memory never outweighs a copy, so a buffer can be far larger than its picture.** Stages share one whenever some layout meets all of their demands, however wide its stride, and nothing warns of it. Here a 3 MB picture gets a 1.7 GB buffer. To prevent that, give a stage a `max_stride`.
+**Memory never outweighs a copy, so a buffer can be far larger than its picture.** Stages share one whenever some layout meets all of their demands, however wide its stride, and nothing warns of it. Here a 3 MB picture gets a 1.7 GB buffer. Only a largest or a fixed stride prevents that, so give a stage a `max_stride`.
 
 ```stet
 import video/framebuf { Plan, Stage }
@@ -103,7 +155,7 @@ fn main() {
 
 The 8 rows below the brightness, and the 4 below each color, are their plane's `padding_rows`. The encoder may write them. They aren't picture, so a copy leaves them alone, but they can double as another stage's bottom border.
 
-**A device is taken to touch only the bytes of a picture's row and its borders,** and not the rest of that row's stride, in a crop or anywhere else. After the picture's last row, those bytes may be another plane's, or outside the buffer.
+**A device is taken to touch only the bytes of a picture's row and its borders,** and not the rest of that row's stride, in a crop or anywhere else. After the picture's last row, those bytes may be another plane's, or outside the buffer, and `can_use` doesn't ask for room there.
 
 ## A buffer that a driver allocated
 This decoder allocates its own buffers, and reports where it put the planes.
@@ -194,29 +246,6 @@ fn main() {
 
 `stet check FILE --copies` lists the places where a program makes such a copy.
 
-## Calls
-| Call | What it does |
-|-|-|
-| `Plan(stages, width, height)` | Divides the stages into `stretches`, each with a `start`, an `end` and a `layout`. It fails with `Unusable` if a stage can't take the picture even by itself |
-| `Plan(stages, width, height, arriving: format)` | The same, for frames that arrive in that format |
-| `plan.layout_for(i)`, `plan.copies()` | The layout that stage i receives, and the copies between stages for each frame |
-| `plan.loses_color()` | Whether a copy goes to a format with fewer color samples, including one from the arriving format to the first stretch's |
-| `layout.size`, `layout.planes` | The bytes in a buffer, and each plane's `offset`, `stride`, `row_size`, `rows` and `padding_rows` |
-| `Layout.tight(format, width, height)` | The layout with no padding, as in a raw video file |
-| `Layout.from_report(report)` | The layout that a driver reports. It fails with a `ReportError` |
-| `layout.sample_offset(:u, x, y)` | Where a pixel's Y, U or V is, in any format |
-| `PlaneView(buffer, layout, i)` | Reads plane i in place, by `row(y)` or `bordered_row(y)` |
-| `framebuf.row(edit buffer, plane, y)` | A row to write in place. There's a `bordered_row` too |
-| `layout.crop(rect)` | The layout of part of the same buffer. It fails with `:empty`, `:outside_picture` or `:splits_color` |
-| `layout.check_crop(rect)`, `plan.check_crop(rect)` | Just the check, for one layout or for every stretch |
-| `stage.can_use(layout)` | Whether a layout meets a stage's demands. Ask before you hand it a crop, which has no border or padding rows, may not be aligned, and may have gaps |
-| `framebuf.repack(source, layout, edit target, layout)` | Copies a picture between any two layouts of one size, including crops. If both buffers are in one list, see "Two buffers of a pool" |
-| `framebuf.fill_borders(edit buffer, layout)` | Repeats the picture's edges into its borders. Nothing else fills them |
-
-The buffers are yours, and any with at least `layout.size` bytes will do. **Offsets are aligned from the buffer's start.** If a device needs aligned addresses, get its buffer from an allocator that can place it at a multiple of the stretch's `buffer_alignment`, which covers its stages' row and plane alignments. `new_buffer()` doesn't promise that.
-
-**Each plane has its own stride, unless a stage says otherwise.** Without `one_stride` or `no_gaps`, a color plane's can't be worked out from the brightness plane's, even in NV12. Without `no_gaps`, nor can its offset.
-
 ## Speed
 On one core of a recent Xeon, a copy of a 1080p frame takes about 0.25 ms from YUYV to NV12, where a plain block copy of the result takes 0.22 ms. The slowest pair of formats takes about 0.8 ms. Planning 100,000 stages takes 30 ms. To measure yours, build bench/main.stet with `stet build bench/main.stet -o tmp/bench`, and run that.
 
@@ -264,12 +293,12 @@ These hold for every format, size and layout, within the limits under "Where the
 - The proofs take format.stet's description of the formats as given: how many planes each has, how large they are, which bytes hold Y, U and V, which pixels share a sample, and what color stride `one_stride` gives. They show that those facts agree with each other, but not that NV21, say, means what your camera means by it.
 
 ## What's only tested
-- That description of the formats, against sizes and byte orders that were written out by hand.
-- Which plan is chosen among those that have the fewest copies and keep that color, that its offsets, size, borders and alignment are no larger than they need be, and that `Unusable` names the first stage at fault. Those are compared with a slow model.
-- That a pipeline with none of the five demands from `one_stride` to `no_gaps` is planned as it was before they were added, against the same model and sizes that were worked out by hand.
-- Which reason a refused crop or copy gives, the numbers in a refused copy's failure, and the words in any failure.
-- That a separate program which says `must not panic` and makes each call is released, and that the examples on this page run as shown.
-- That a report which is refused with `:no_room_for_padding` would be taken without its padded height, and that swapped planes are called out of order even if they don't fit either.
+- The description of the formats is compared with sizes and byte orders that were written out by hand.
+- A slow model checks which plan is chosen among those that have the fewest copies and keep the color that's described above, that its offsets, size, borders and alignment are no larger than they need be, and that `Unusable` names the first stage at fault.
+- The same model, and sizes that were worked out by hand, check that a demand which no stage states has no effect on a plan.
+- Tests check which reason a refused crop or copy gives, the numbers in a refused copy's failure, and the words in any failure.
+- Tests check that a report which is refused with `:no_room_for_padding` would be taken without its padded height, and that swapped planes are called out of order even if they don't fit either.
+- One script releases a separate program that says `must not panic` and makes each call, and another runs the examples on this page.
 
 Copies and borders are also compared with plain versions that go a sample at a time, reports with a model that lists their bytes, and test/large.stet runs the widest and tallest pictures through a real build.
 
