@@ -79,8 +79,8 @@ internal fn Demands.joined_by(self, stage: Stage, height: Side) -> Demands? {
 
   // The larger of two powers of two is a multiple of both.
   plane_alignment = max(@plane_alignment, stage.plane_alignment)
-  proof lower_power_divides(@plane_alignment, plane_alignment)
-  proof lower_power_divides(stage.plane_alignment, plane_alignment)
+  proof lower_power_divides(@plane_alignment, plane_alignment)  // The stage's may be the larger.
+  proof lower_power_divides(stage.plane_alignment, plane_alignment)  // Or ours may be.
 
   padding = stage.padding(height)
   Demands {

@@ -41,9 +41,9 @@ proof fn is_least(a: Positive, b: Positive, common: Int, multiple: Int, other: I
   k = multiple / other
   has_larger_divisor(a, b, common, other, k)
   has_larger_divisor(b, a, common, other, k)
+  larger: Positive = common * k
 
   // A number that divides both also divides their greatest common divisor.
-  larger: Positive = common * k
   prove common % larger == 0
   prove k == 1  // No common divisor is greater than the greatest.
 }
